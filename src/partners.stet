@@ -1,0 +1,23 @@
+// The routes by which finance keeps the list of partners.
+import json { Json }
+import server/http { Request, Response, Staff }
+import server/verbs { Verbs }
+import ./state { database, Email, Partner, PartnerId, PartnerName }
+
+pub fn add_routes(edit router: http.Router<Text>) { router.write("PUT /partners/:partner", save) }
+
+data Details is Json { name: PartnerName, email: Email }
+data PartnerView is Json { id: Text, name: Text, email: Text }
+
+fn view(id: Str, partner: Partner) -> PartnerView {
+  PartnerView { id, name: partner.name, email: partner.email }
+}
+
+fn save(caller: Staff<Text>, request: Request, partner: PartnerId, details: Details) -> Response {
+  database.write(request, caller, (state, _) => {
+    status: u16 = if state.partners.has(partner) { 200 } else { 201 }
+    row = Partner { name: details.name, email: details.email }
+    state.partners.put(partner, row)
+    http.json_of(status, view(partner, row))
+  })
+}

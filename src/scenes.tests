@@ -1,0 +1,17 @@
+// Helpers for the tests that run the real server on a simulated network, disk and clock.
+import json
+import server/scenarios { TestClient, anonymous, as_user }
+import ./main
+
+pub fn with_server(scene: fn()) {
+  scenarios.run(main.main, settings: ["ADMIN_NAME=admin", "ADMIN_PASSWORD=admin password"], scene)
+}
+
+pub fn log_in(name: Str) -> TestClient {
+  login = anonymous().post("/login", "name={name}&password={name}+password", :form)
+  as_user(name).with_login(login)
+}
+
+pub fn details_of(partner: Str) -> Text {
+  json.object().put("name", "{partner} telecom").put("email", "{partner}@example.com").finish()
+}
