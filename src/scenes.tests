@@ -7,7 +7,7 @@ pub fn with_server(scene: fn()) {
   scenarios.run(main.main, settings: ["ADMIN_NAME=admin", "ADMIN_PASSWORD=admin password"], scene)
 }
 
-pub fn log_in(name: Str) -> TestClient {
+pub fn signed_in(name: Str) -> TestClient {
   login = anonymous().post("/login", "name={name}&password={name}+password", :form)
   as_user(name).with_login(login)
 }
