@@ -9,12 +9,14 @@ import server/http
 import server/members
 import server/saved_state
 import ./accounts
+import ./agreements
 import ./partners
 import ./state { database, finance_role }
 
 fn add_routes(edit router: http.Router<Text>) {
   accounts.add_routes(edit router)
   partners.add_routes(edit router)
+  agreements.add_routes(edit router)
   router.health("/healthz", () => true)
 }
 
@@ -29,7 +31,7 @@ fn main() {
   http_config = http.Config {
     max_body: 65_536,
     staff_role: finance_role,
-    logged_params: ["partner"],
+    logged_params: ["partner", "month"],
   }
 
   // Check the settings first, since opening the data may upgrade it, and that can't be undone.

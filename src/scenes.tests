@@ -15,3 +15,10 @@ pub fn signed_in(name: Str) -> TestClient {
 pub fn details_of(partner: Str) -> Text {
   json.object().put("name", "{partner} telecom").put("email", "{partner}@example.com").finish()
 }
+
+pub const usual_agreement = """
+  \{"threshold_percent":2,"destinations":[
+    \{"name":"UK","prefixes":["44"],"price_per_minute":0.02},
+    \{"name":"UK mobile","prefixes":["447"],"price_per_minute":0.10},
+    \{"name":"France","prefixes":["33"],"price_per_minute":0.05}]}
+  """

@@ -14,3 +14,12 @@ test "only finance changes a partner" {
   expect is_allowed(State {}, finance_role, state => state.partners.put("acme", acme))
   expect not is_allowed(State {}, 0, state => state.partners.put("acme", acme))
 }
+
+const january = YearMonth { year: 2027, month: 1 }
+
+test "only finance changes an agreement" {
+  key = ("acme", january)
+  agreement = Agreement { threshold_percent: 2, destinations: [] }
+  expect is_allowed(State {}, finance_role, state => state.agreements.put(key, agreement))
+  expect not is_allowed(State {}, 0, state => state.agreements.put(key, agreement))
+}

@@ -1,0 +1,53 @@
+// What we've agreed with a partner: a price for each destination, and a tolerance.
+import json { Json }
+import unicode
+
+// The upper limits here are far above any real agreement's, and keep all the arithmetic in range.
+pub const max_destinations = 5_000
+pub const max_prefix_digits = 15  // No international number is longer.
+
+pub type Price = Decimal(6) where 0 <= it <= 1_000
+pub type Percent = Decimal(2) where 0 <= it <= 100
+
+pub type DestinationName = Text
+  where is_destination_name(it), "must be 1 to 100 bytes on one line, with no spaces around them"
+
+pub type Prefix = Text
+  where it.size <= max_prefix_digits and is_digits(it), "must be 1 to 15 digits"
+
+fn is_destination_name(name: Str) -> Bool {
+  1 <= name.size <= 100
+    and unicode.trim(name) == name
+    and not name.chars.any(char => char.is_unsafe_to_print())
+}
+
+pub fn is_digits(text: Str) -> Bool {
+  not text.is_empty() and text.bytes.all(byte => byte.is_digit())
+}
+
+// The calls whose numbers begin with one of `prefixes`, unless another destination has a longer
+// one.
+pub data Destination { name: DestinationName, prefixes: List<Prefix>, price_per_minute: Price }
+
+pub data Agreement { threshold_percent: Percent, destinations: List<Destination> }
+  where destinations.size <= max_destinations, "may have at most 5,000 destinations"
+
+pub Agreement is Json
+
+// Something that's in an agreement twice, so that a call or a charge could have two prices.
+// `at` is the position of the destination that repeats it.
+pub type Repeat = name(at: Int) | prefix(at: Int)
+
+pub fn Agreement.first_repeat(self) -> Repeat? {
+  var names = Set<Text>(), prefixes = Set<Text>()
+  for at, destination in @destinations {
+    if names.has(destination.name) { return :name(at) }
+    names.add(destination.name)
+    for prefix in destination.prefixes {
+      if prefixes.has(prefix) { return :prefix(at) }
+      prefixes.add(prefix)
+    }
+  }
+
+  none
+}
