@@ -14,6 +14,7 @@ const large_agreements = http.Options { max_body: 8 << 20, cpu: 2s }
 pub fn add_routes(edit router: http.Router<Text>) {
   router.read("GET /partners/:partner/agreements", list)
   router.with(large_agreements, group => {
+    // allow(mass-assignment): Finance sets every part of an agreement.
     group.write("PUT /partners/:partner/agreements/:month", save)
     group.read("GET /partners/:partner/agreements/:month", show)
     group.write("DELETE /partners/:partner/agreements/:month", remove)
