@@ -1,0 +1,28 @@
+// Reads one line of an extract: the number that was called, the call's seconds, and then any other
+// cells, which are ignored.
+import csv
+import ./terms
+import ./variance { max_call_seconds }
+
+pub type CallSeconds = Int where 0 <= it <= max_call_seconds
+
+// `number` is only digits, and begins with the country code.
+pub data Call { number: Text, seconds: CallSeconds }
+
+// Why a line doesn't count toward any destination.
+pub type Unmatched = unreadable | bad_number | bad_seconds | no_destination
+
+pub fn read_call(line: [u8]) -> Call fails Unmatched {
+  // The ignored cells may be in any encoding.
+  text = line.utf8_lossy()
+  var cells = csv.reader(text, ',')
+  has_row = cells.next() catch _ { fail Unmatched.unreadable }
+  if not has_row or cells.row.size < 2 { fail Unmatched.unreadable }
+
+  number = cells.row[0].trim().trim_prefix("+")
+  if not terms.is_digits(number) { fail Unmatched.bad_number }
+  seconds = read_seconds(cells.row[1].trim()) else fail Unmatched.bad_seconds
+  Call { number, seconds }
+}
+
+fn read_seconds(cell: Str) -> CallSeconds? { CallSeconds.of(try cell.to_int()) }

@@ -1,0 +1,33 @@
+test "a call is read however its cells are dressed" {
+  line = each(
+    "4420,60",
+    "+4420,60",
+    " 4420 , 60 ",
+    `"+4420","60"`,
+    `4420,60,2027-01-05T10:00:00Z,"trunk 1, London"`,
+    "\u{feff}4420,60",
+  )
+  expect read_call(line) == Call { number: "4420", seconds: 60 }
+}
+
+test "a cell that's ignored needn't be UTF-8" {
+  latin_1: List<u8> = [0xe9]
+  expect read_call(concat(["33,5,Orl", latin_1, "ans"])) == Call { number: "33", seconds: 5 }
+}
+
+test "a line that isn't a call says why" {
+  expect read_call(each("", " ", "4420", "4420;60", `"4420,60`)) fails :unreadable
+  expect read_call(each("number,seconds", ",60", "+,60", "44 20,60")) fails :bad_number
+  expect read_call(
+    each("44,", "44,-1", "44,1.5", "44,604801", "44,99999999999999999999")
+  ) fails :bad_seconds
+}
+
+test "calls that are separated by a lone CR aren't taken for one call" {
+  expect read_call("44,60,a\r33,30,b") fails :unreadable
+}
+
+test "any bytes give a call or a reason" (line: List<u8>) {
+  call = read_call(line) catch _ { return }
+  expect line.contains(call.number)
+}
