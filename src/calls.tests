@@ -27,7 +27,16 @@ test "calls that are separated by a lone CR aren't taken for one call" {
   expect read_call("44,60,a\r33,30,b") fails :unreadable
 }
 
-test "any bytes give a call or a reason" (line: List<u8>) {
-  call = read_call(line) catch _ { return }
-  expect line.contains(call.number)
+test "whatever follows the seconds, the call is the same or unreadable" (rest: List<u8>) {
+  call = read_call(concat(["4420,60,", rest])) catch reason {
+    expect reason is :unreadable and (rest.has('"') or rest.has('\r'))
+    return
+  }
+
+  expect call == Call { number: "4420", seconds: 60 }
+}
+
+test "any bytes give a call or a reason, and never a panic" (line: List<u8>) {
+  number = read_call(line).number catch _ { "" }
+  expect line.contains(number)
 }
