@@ -10,6 +10,7 @@ import server/members
 import server/saved_state
 import ./accounts
 import ./agreements
+import ./keys
 import ./partners
 import ./state { database, finance_role }
 
@@ -17,6 +18,7 @@ fn add_routes(edit router: http.Router<Text>) {
   accounts.add_routes(edit router)
   partners.add_routes(edit router)
   agreements.add_routes(edit router)
+  keys.add_routes(edit router)
   router.health("/healthz", () => true)
 }
 
@@ -31,7 +33,7 @@ fn main() {
   http_config = http.Config {
     max_body: 65_536,
     staff_role: finance_role,
-    logged_params: ["partner", "month"],
+    logged_params: ["partner", "month", "id"],
   }
 
   // Check the settings first, since opening the data may upgrade it, and that can't be undone.

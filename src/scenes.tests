@@ -22,3 +22,11 @@ pub const usual_agreement = """
     \{"name":"UK mobile","prefixes":["447"],"price_per_minute":0.10},
     \{"name":"France","prefixes":["33"],"price_per_minute":0.05}]}
   """
+
+// Adds a partner that has the usual agreement from January 2027, and returns its billing script.
+pub fn add_partner(finance: TestClient, partner: Str) -> TestClient {
+  expect finance.put("/partners/{partner}", details_of(partner)).status() == 201
+  expect finance.put("/partners/{partner}/agreements/2027-01", usual_agreement).status() == 204
+  key = finance.post("/partners/{partner}/keys", `{"label":"billing"}`).text_at("key")
+  as_user(partner).with_header("authorization", "Bearer {key}")
+}

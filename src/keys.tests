@@ -1,0 +1,35 @@
+import server/scenarios { wait }
+import ./scenes { add_partner, signed_in, usual_agreement, with_server }
+
+test "finance lists and revokes a partner's keys" with scenarios {
+  with_server(() => {
+    finance = signed_in("admin")
+    _ = add_partner(finance, "acme")
+    _ = add_partner(finance, "bolt")
+    id = finance.get("/partners/acme/keys").text_at("keys.0.id")
+    expect finance.delete("/partners/bolt/keys/{id}").status() == 404
+    expect finance.delete("/partners/acme/keys/{id}").status() == 204
+    expect finance.get("/partners/acme/keys").int_at("keys.size") == 0
+    expect finance.post("/partners/nobody/keys", `{"label":"billing"}`).status() == 404
+  })
+}
+
+test "an old session needs its password to make a key" with scenarios {
+  with_server(() => {
+    finance = signed_in("admin")
+    _ = add_partner(finance, "acme")
+    wait(11m, jumps: 2)
+    expect finance.post("/partners/acme/keys", `{"label":"new"}`).status() == 403
+    expect finance.post("/partners/acme/keys", `{"label":"new","password":"admin password"}`)
+        .status()
+      == 201
+  })
+}
+
+test "a partner's key can't set its prices or make keys" with scenarios {
+  with_server(() => {
+    acme = add_partner(signed_in("admin"), "acme")
+    expect acme.put("/partners/acme/agreements/2027-01", usual_agreement).status() == 401
+    expect acme.post("/partners/acme/keys", `{"label":"spare"}`).status() == 401
+  })
+}
