@@ -9,6 +9,7 @@ test "finance adds a partner, and it survives a crash" with scenarios {
 
     kill()
     start([])
+    expect finance.get("/partners").text_at("partners.0.email") == "acme@example.com"
     expect finance.put("/partners/acme", details_of("acme")).status() == 200
   })
 }
