@@ -10,15 +10,19 @@ import server/members
 import server/saved_state
 import ./accounts
 import ./agreements
+import ./invoices
 import ./keys
 import ./partners
 import ./state { database, finance_role }
+import ./uploads
 
 fn add_routes(edit router: http.Router<Text>) {
   accounts.add_routes(edit router)
   partners.add_routes(edit router)
   agreements.add_routes(edit router)
   keys.add_routes(edit router)
+  uploads.add_routes(edit router)
+  invoices.add_routes(edit router)
   router.health("/healthz", () => true)
 }
 

@@ -1,6 +1,7 @@
 // Helpers for the tests that run the real server on a simulated network, disk and clock.
 import json
-import server/scenarios { TestClient, anonymous, as_user }
+import multipart
+import server/scenarios { Reply, TestClient, anonymous, as_user }
 import ./main
 
 pub fn with_server(scene: fn()) {
@@ -29,4 +30,32 @@ pub fn add_partner(finance: TestClient, partner: Str) -> TestClient {
   expect finance.put("/partners/{partner}/agreements/2027-01", usual_agreement).status() == 204
   key = finance.post("/partners/{partner}/keys", `{"label":"billing"}`).text_at("key")
   as_user(partner).with_header("authorization", "Bearer {key}")
+}
+
+// By default the calls should cost 2.00 to the UK and 10.00 to its mobiles. Of the 15.00 that's
+// charged for those, 4.80 is over the threshold. The last line has no destination.
+pub data Upload {
+  number: Text = "INV-1",
+  month: Text = "2027-01",
+  charges: Text = `[{"destination":"UK","amount":2.04},{"destination":"UK mobile","amount":15}]`,
+  extract: Text = "442071234567,6000\n447700900123,2400\n447700900456,3600\n15551234,60\n",
+}
+
+pub fn Upload.parts(self) -> List<multipart.Part> {
+  [
+    :field("number", @number),
+    :field("month", @month),
+    :field("charges", @charges),
+    :file("extract", "calls.csv", "text/csv", @extract),
+  ]
+}
+
+pub fn send_form(client: TestClient, partner: Str, parts: [multipart.Part]) -> Reply {
+  form = multipart.encode(parts)
+  client.with_header("content-type", form.content_type)
+    .call_with_bytes("POST", "/partners/{partner}/invoices", form.body)
+}
+
+pub fn send_invoice(partner: TestClient, upload: Upload = Upload {}) -> Reply {
+  send_form(partner, partner.name, upload.parts())
 }

@@ -4,6 +4,7 @@ import smtp
 import time { YearMonth }
 import server/saved_state { Tx }
 import server/store
+import ./review { Review }
 import ./terms { Agreement }
 
 // The lowest role of a member who may work with partners and their invoices.
@@ -20,11 +21,28 @@ fn is_partner_id(text: Str) -> Bool {
 // A carrier that bills us. The outcome of each invoice is sent to `email`.
 pub data Partner { name: PartnerName, email: Email }
 
+pub type InvoiceNumber = Text where is_invoice_number(it)
+
+// A space at either end would let one number pass for two, and "." or ".." can't be in a path.
+fn is_invoice_number(text: Str) -> Bool {
+  1 <= text.size <= 100
+    and text.bytes.all(byte => byte is ' '..='~')
+    and text.trim() == text
+    and text != "."
+    and text != ".."
+}
+
+// The latest upload under one number. `revision` counts the uploads, from 1.
+pub data Invoice { month: YearMonth, revision: Int, received_at: Moment, review: Review }
+
 pub type State {
   pub partners: store.Table<Text, Partner> = store.Table(),
 
   // By partner, and the first month that the agreement applies to.
   pub agreements: store.Table<(Text, YearMonth), Agreement> = store.Table(),
+
+  // By partner and number, so that a number can't have two reviews.
+  pub invoices: store.Table<(Text, Text), Invoice> = store.Table(),
 }
 
 pub State is store.Tables
@@ -35,11 +53,38 @@ pub fn State.require_partner(self, partner: Str) {
   if not @partners.has(partner) { fail error.not_found() }
 }
 
+// Returns the latest agreement that begins in `month` or before it.
+pub fn State.agreement_for(self, partner: Str, month: YearMonth) -> Agreement? {
+  @agreements.all().under(partner).through((partner, month)).reversed().limit(1).values().first()
+}
+
+// Saves the review in place of any that the invoice already has.
+pub fn State.save_invoice(
+  edit self,
+  partner: Str,
+  number: InvoiceNumber,
+  month: YearMonth,
+  review: Review,
+  now: Moment,
+) -> Invoice {
+  claim @invoices.row((partner, number)) is some(saved)
+    and saved.review == review
+    and saved.month == month
+  claim @invoices.differs_only_at(old @invoices, (partner, number))
+  claim if (old @invoices).has((partner, number)) { @invoices.size() == (old @invoices).size() }
+
+  earlier = @invoices.get((partner, number))?.revision else 0
+  invoice = Invoice { month, revision: earlier + 1, received_at: now, review }
+  @invoices.put((partner, number), invoice)
+  invoice
+}
+
 pub State is saved_state.Stored {
   keeps_members = true
 
   fn rules(before: State, after: State, edit tx: Tx) {
-    State { partners, agreements } = after  // A new table won't compile until it's listed here.
+    // A new table won't compile until it's listed here.
+    State { partners, agreements, invoices: _ } = after
     is_finance = tx.role >= finance_role
 
     partners_by_finance = partners.all_changes(before.partners, (_, _, _) => is_finance)

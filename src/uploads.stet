@@ -1,0 +1,117 @@
+// The route by which a partner's script sends an invoice. The extract is rated as it arrives, and
+// nothing is saved until the whole form has been read.
+import error
+import json
+import multipart
+import streams
+import tasks
+import time { YearMonth }
+import server/http { Request, Response, SignedIn }
+import server/slots
+import server/verbs { Verbs }
+import ./access { Allowed }
+import ./invoices
+import ./rating { Tally }
+import ./review { Charges, Review }
+import ./state { database, InvoiceNumber }
+import ./variance { max_calls }
+
+const large_forms = http.Options { stream_body: true, max_body: 2 << 30, time_limit: 2h, cpu: 2s }
+const uploads_at_once = slots.Limit { name: "uploads", max_per_key: 4 }
+const max_field_bytes = 4 << 20
+const max_line_bytes = 1 << 16
+
+pub fn add_routes(edit router: http.Router<Text>) {
+  router.with(access.for_partners, partners => {
+    partners.with(
+      large_forms,
+      group => group.write_stream("POST /partners/:partner/invoices", upload),
+    )
+  })
+}
+
+fn upload(caller: SignedIn<Text>, edit out: http.Stream, request: Request, partner: Str) {
+  allowed = access.allow(caller, partner)
+  response = slots.try_run(
+    uploads_at_once,
+    allowed.partner,
+    () => receive(caller, allowed, request, edit out),
+  ) else fail error.new(429, "you have too many uploads under way")
+  out.send(response)
+}
+
+fn receive(
+  caller: SignedIn<Text>,
+  allowed: Allowed,
+  request: Request,
+  edit out: http.Stream,
+) -> Response {
+  var form = multipart.form(request.header("content-type"), max_files: 1)
+  form.max_total_field_bytes = max_field_bytes
+  file = form.next_file(() => out.next_chunk(request))
+  if file?.field_name != "extract" { fail invalid("extract", "must be sent as a file") }
+
+  Bill { number, month, charges } = read_bill(edit form)
+  agreement = database.state().agreement_for(allowed.partner, month)
+    else fail error.conflict("there's no agreement for that month", code: "no_agreement")
+
+  var tally = Tally.new(agreement)
+  rate_lines(edit tally, () => {
+    _ = tasks.yield_now()  // If the request has been canceled, the read fails.
+    form.next_chunk(() => out.next_chunk(request))
+  })
+
+  _ = form.finish()
+  reviewed = Review.new(charges, tally, agreement.threshold_percent)
+  database.change(caller, (state, tx) => {
+    if state.agreement_for(allowed.partner, month) != agreement {
+      fail error.conflict(
+        "the agreement has just changed, so send the invoice again",
+        code: "agreement_changed",
+      )
+    }
+
+    invoice = state.save_invoice(allowed.partner, number, month, reviewed, tx.now)
+    http.json_of(if invoice.revision == 1 { 201 } else { 200 }, invoices.view(number, invoice))
+  })
+}
+
+// The form's text fields. They come before the extract, whose prices depend on the month.
+data Bill { number: InvoiceNumber, month: YearMonth, charges: Charges }
+
+fn read_bill(edit form: multipart.Reader) -> Bill {
+  number = InvoiceNumber.of(field(edit form, "number"))
+    else fail invalid("number", "must be 1 to 100 ASCII characters, with no spaces around them")
+
+  month =
+    YearMonth.parse(field(edit form, "month")) else fail invalid("month", "must be like 2027-01")
+  charges = json.decode_strict<Charges>(field(edit form, "charges")) catch json.Error(e) {
+    fail invalid("charges{e.path}", e.reason_as_sentence())
+  }
+
+  Bill { number, month, charges }
+}
+
+fn field(edit form: multipart.Reader, name: Str) -> Text {
+  form.field_so_far(name) else fail invalid(name, "must be sent before the extract")
+}
+
+fn invalid(name: Str, reason: error.Sentence) -> error.Error {
+  error.with_field(error.bad_request(reason), name)
+}
+
+fn rate_lines(edit tally: Tally, source: fn() -> List<u8>? fails error.Error) {
+  var lines = streams.LineReader.new_fail_fast(max_line_bytes)
+  loop {
+    has_line = lines.next(source) catch streams.LineTooLong(long) {
+      fail invalid("extract", "line {long.number} is over {max_line_bytes} bytes")
+    }
+
+    if not has_line { return }
+    if tally.lines == max_calls {
+      fail error.new(413, "the extract has over {max_calls} lines")
+    }
+
+    _ = tally.add_line(lines.line())
+  }
+}
