@@ -1,5 +1,7 @@
-import server/scenarios
-import ./scenes { Upload, add_partner, send_invoice, signed_in, with_server }
+import server/scenarios { wait }
+import ./scenes {
+  Upload, add_partner, send_form, send_invoice, usual_agreement, signed_in, with_server,
+}
 
 test "an invoice is reviewed, and only the excess is disputed" with scenarios {
   with_server(() => {
@@ -26,5 +28,141 @@ test "sending a number again replaces its review" with scenarios {
     saved = acme.get("/partners/acme/invoices/2027%2F001")
     expect saved.int_at("revision") == 2 and saved.text_at("outcome") == "accepted"
     expect scenarios.stored_rows("invoices").size == 1
+  })
+}
+
+test "each partner has its own numbers, and only it can send them" with scenarios {
+  with_server(() => {
+    finance = signed_in("admin")
+    (acme, bolt) = (add_partner(finance, "acme"), add_partner(finance, "bolt"))
+    expect send_invoice(acme).status() == 201 and send_invoice(bolt).status() == 201
+    expect send_form(bolt, "acme", Upload {}.parts()).status() == 404
+    expect send_form(finance, "acme", Upload {}.parts()).status() == 401
+    expect bolt.get("/partners/acme/invoices/INV-1").status() == 404
+    expect finance.get("/partners/acme/invoices/INV-1").int_at("revision") == 1
+  })
+}
+
+test "an invoice is checked against the agreement of its own month" with scenarios {
+  with_server(() => {
+    finance = signed_in("admin")
+    acme = add_partner(finance, "acme")
+    _ = finance.put("/partners/acme/agreements/2027-03", usual_agreement.replace("0.10", "0.12"))
+    for (month, disputed) in [("2027-02", "4.80"), ("2027-03", "2.76"), ("9999-12", "2.76")] {
+      expect send_invoice(acme, Upload { month }).json_at("disputed") == disputed
+    }
+
+    bolt = add_partner(finance, "bolt")
+    expect send_invoice(bolt, Upload { month: "2026-12" }).text_at("error") == "no_agreement"
+  })
+}
+
+test "every line counts, however the extract ends" with scenarios {
+  with_server(() => {
+    acme = add_partner(signed_in("admin"), "acme")
+    extracts = [
+      ("", 0, 0),
+      ("44,1", 1, 0),
+      ("44,1\r\n44,1\r\n", 2, 0),
+      ("to,seconds\n44,1\n\n", 1, 2),
+    ]
+    for (extract, matched, unmatched) in extracts {
+      reply = send_invoice(acme, Upload { extract })
+      expect (reply.int_at("matched"), reply.int_at("unmatched")) == (matched, unmatched)
+      expect reply.int_at("lines") == matched + unmatched
+    }
+  })
+}
+
+test "a bad form is refused by its field, and leaves the earlier review" with scenarios {
+  with_server(() => {
+    acme = add_partner(signed_in("admin"), "acme")
+    first = send_invoice(acme)
+    huge = `{"destination":"UK","amount":10000000000}`
+    mistakes = [
+      (Upload { number: "INV-1 " }, "number"),
+      (Upload { number: "" }, "number"),
+      (Upload { month: "2027-13" }, "month"),
+      (Upload { charges: "UK,2" }, "charges"),
+      (Upload { charges: "[{huge},{huge}]" }, "charges"),
+      (Upload { charges: `[{"destination":"UK","amount":-1}]` }, "charges[0].amount"),
+      (Upload { charges: `[{"destination":"UK","amount":1.005}]` }, "charges[0].amount"),
+      (Upload { extract: "44,1\n" + "4".repeat(max_line_bytes + 1) }, "extract"),
+    ]
+
+    for (mistake, name) in mistakes {
+      reply = send_invoice(acme, mistake)
+      expect reply.status() == 400 and reply.text_at("field") == name
+    }
+
+    usual = Upload {}
+    parts = usual.parts()
+    expect send_form(acme, "acme", parts[..3]).text_at("field") == "extract"
+    expect send_form(acme, "acme", parts.reversed()).text_at("field") == "number"
+    expect send_form(acme, "acme", parts + [:field("month", "2027-02")]).status() == 400
+    expect acme.get("/partners/acme/invoices/INV-1").body == first.body
+  })
+}
+
+test "a form that's cut short saves nothing" with scenarios {
+  with_server(() => {
+    acme = add_partner(signed_in("admin"), "acme")
+    form = multipart.encode(Upload {}.parts())
+    reply = acme.with_header("content-type", form.content_type)
+      .call_with_bytes("POST", "/partners/acme/invoices", form.body[..form.body.size - 60])
+    expect reply.status() == 400
+    expect acme.get("/partners/acme/invoices/INV-1").status() == 404
+  })
+}
+
+// Makes `change` while an upload is partway through its extract, and returns the upload's status.
+fn status_if_interrupted(partner: scenarios.TestClient, change: concurrent fn()) -> Int {
+  long = Upload { extract: "44,1\n".repeat(2_000) }
+  (reply, _) = tasks.all(
+    () => send_invoice(partner.with_slow_body(10s), long),
+    () => {
+      wait(7s)
+      change()
+    },
+  )
+
+  reply.status()
+}
+
+test "an upload isn't saved if its prices change or its key is revoked meanwhile" with scenarios {
+  with_server(() => {
+    finance = signed_in("admin")
+    acme = add_partner(finance, "acme")
+    dearer = usual_agreement.replace("0.10", "0.12")
+    expect status_if_interrupted(acme, () => {
+      _ = finance.put("/partners/acme/agreements/2027-01", dearer)
+    }) == 409
+
+    key = finance.get("/partners/acme/keys").text_at("keys.0.id")
+    expect status_if_interrupted(acme, () => { _ = finance.delete("/partners/acme/keys/{key}") })
+      == 401
+    expect finance.get("/partners/acme/invoices/INV-1").status() == 404
+  })
+}
+
+test "uploads of one number at the same time leave one review" with scenarios {
+  with_server(() => {
+    acme = add_partner(signed_in("admin"), "acme")
+    replies = simulate(only: [], () => tasks.map_index(3, i => {
+      send_invoice(acme, Upload { extract: "44,1\n".repeat(i) })
+    }))
+
+    expect replies.map(reply => reply.int_at("revision")).sorted() == [1, 2, 3]
+    last = replies.max_by(reply => reply.int_at("revision")) else panic("there are three")
+    expect acme.get("/partners/acme/invoices/INV-1").body == last.body
+    expect scenarios.stored_rows("invoices").size == 1
+  })
+}
+
+test "a partner may have four uploads under way" with scenarios {
+  with_server(() => {
+    slow = add_partner(signed_in("admin"), "acme").with_slow_body(5s)
+    ends = tasks.map_index(5, i => send_invoice(slow, Upload { number: "{i}" }).status())
+    expect ends.sorted() == [201, 201, 201, 201, 429]
   })
 }
