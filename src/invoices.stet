@@ -3,7 +3,9 @@ import error
 import format
 import json { Json }
 import time { YearMonth }
+import server/attachments
 import server/http { Request, SignedIn, WithSlashes }
+import server/sheets
 import server/verbs { Verbs }
 import ./access
 import ./review { Finding }
@@ -14,6 +16,7 @@ import ./variance { Amount, Expected }
 pub fn add_routes(edit router: http.Router<Text>) {
   router.with(access.for_partners_and_finance, group => {
     group.read("GET /partners/:partner/invoices/:number*", show)
+    group.stream("GET /partners/:partner/invoices/:number*/unmatched.csv", send_unmatched)
   })
 }
 
@@ -96,4 +99,23 @@ fn show(
   database.read(request, state => {
     view(number.text, error.found(state.invoices.get((allowed.partner, number.text))))
   })
+}
+
+fn send_unmatched(
+  caller: SignedIn<Text>,
+  edit out: http.Stream,
+  request: Request,
+  partner: Str,
+  number: WithSlashes,
+) {
+  allowed = access.allow(caller, partner)
+  file = error.found(database.state().invoices.get((allowed.partner, number.text))).unmatched_lines
+  attachments.send(
+    request,
+    database.upload_folder(),
+    file,
+    sheets.content_type,
+    "unmatched.csv",
+    edit out,
+  )
 }

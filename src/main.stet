@@ -3,6 +3,7 @@
 import cores
 import settings
 import system
+import server/attachments
 import server/auth
 import server/config
 import server/http
@@ -15,6 +16,11 @@ import ./keys
 import ./partners
 import ./state { database, finance_role }
 import ./uploads
+
+// The files are each partner's lists of unmatched lines.
+const store_options = saved_state.Options {
+  files: attachments.Options { max_bytes_per_owner: 16 << 30 },
+}
 
 fn add_routes(edit router: http.Router<Text>) {
   accounts.add_routes(edit router)
@@ -42,7 +48,7 @@ fn main() {
 
   // Check the settings first, since opening the data may upgrade it, and that can't be undone.
   http_config.validate(host)
-  with saved_state.Store = database.open() {
+  with saved_state.Store = database.open(store_options) {
     members.add_admin_from_env("ADMIN_NAME", "ADMIN_PASSWORD", database, role: accounts.admin_role)
     cores.each(config.core_count(port), _ => {
       http.serve(

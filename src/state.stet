@@ -2,6 +2,7 @@
 import error
 import smtp
 import time { YearMonth }
+import server/attachments
 import server/saved_state { Tx }
 import server/store
 import ./review { Review }
@@ -33,7 +34,13 @@ fn is_invoice_number(text: Str) -> Bool {
 }
 
 // The latest upload under one number. `revision` counts the uploads, from 1.
-pub data Invoice { month: YearMonth, revision: Int, received_at: Moment, review: Review }
+pub data Invoice {
+  month: YearMonth,
+  revision: Int,
+  received_at: Moment,
+  review: Review,
+  unmatched_lines: attachments.File,
+}
 
 pub type State {
   pub partners: store.Table<Text, Partner> = store.Table(),
@@ -65,6 +72,7 @@ pub fn State.save_invoice(
   number: InvoiceNumber,
   month: YearMonth,
   review: Review,
+  unmatched_lines: attachments.File,
   now: Moment,
 ) -> Invoice {
   claim @invoices.row((partner, number)) is some(saved)
@@ -74,13 +82,14 @@ pub fn State.save_invoice(
   claim if (old @invoices).has((partner, number)) { @invoices.size() == (old @invoices).size() }
 
   earlier = @invoices.get((partner, number))?.revision else 0
-  invoice = Invoice { month, revision: earlier + 1, received_at: now, review }
+  invoice = Invoice { month, revision: earlier + 1, received_at: now, review, unmatched_lines }
   @invoices.put((partner, number), invoice)
   invoice
 }
 
 pub State is saved_state.Stored {
   keeps_members = true
+  keeps_files = true
 
   fn rules(before: State, after: State, edit tx: Tx) {
     // A new table won't compile until it's listed here.

@@ -1,25 +1,26 @@
 // The route by which a partner's script sends an invoice. The extract is rated as it arrives, and
 // nothing is saved until the whole form has been read.
 import error
+import file_changes
 import json
 import multipart
-import streams
 import tasks
 import time { YearMonth }
+import server/attachments
 import server/http { Request, Response, SignedIn }
 import server/slots
 import server/verbs { Verbs }
 import ./access { Allowed }
+import ./extract
 import ./invoices
 import ./rating { Tally }
 import ./review { Charges, Review }
 import ./state { database, InvoiceNumber }
-import ./variance { max_calls }
+import ./terms { Agreement }
 
 const large_forms = http.Options { stream_body: true, max_body: 2 << 30, time_limit: 2h, cpu: 2s }
 const uploads_at_once = slots.Limit { name: "uploads", max_per_key: 4 }
 const max_field_bytes = 4 << 20
-const max_line_bytes = 1 << 16
 
 pub fn add_routes(edit router: http.Router<Text>) {
   router.with(access.for_partners, partners => {
@@ -51,29 +52,59 @@ fn receive(
   file = form.next_file(() => out.next_chunk(request))
   if file?.field_name != "extract" { fail invalid("extract", "must be sent as a file") }
 
-  Bill { number, month, charges } = read_bill(edit form)
-  agreement = database.state().agreement_for(allowed.partner, month)
+  bill = read_bill(edit form)
+  agreement = database.state().agreement_for(allowed.partner, bill.month)
     else fail error.conflict("there's no agreement for that month", code: "no_agreement")
 
-  var tally = Tally.new(agreement)
-  rate_lines(edit tally, () => {
-    _ = tasks.yield_now()  // If the request has been canceled, the read fails.
-    form.next_chunk(() => out.next_chunk(request))
-  })
+  // Every line may be unmatched, so a long list of them waits on disk until it's saved.
+  file_changes.spool_with(database.upload_folder().path, held: 1 << 20, unmatched => {
+    var tally = Tally.new(agreement)
+    extract.rate(
+      edit tally,
+      () => {
+        _ = tasks.yield_now()  // If the request has been canceled, the read fails.
+        form.next_chunk(() => out.next_chunk(request))
+      },
+      rows => unmatched.add(rows) catch e { fail e.no_effect_error() },
+    )
 
-  _ = form.finish()
-  reviewed = Review.new(charges, tally, agreement.threshold_percent)
-  database.change(caller, (state, tx) => {
-    if state.agreement_for(allowed.partner, month) != agreement {
-      fail error.conflict(
-        "the agreement has just changed, so send the invoice again",
-        code: "agreement_changed",
+    reviewed = Review.new(bill.charges, tally, agreement.threshold_percent)
+    save(caller, allowed, bill, agreement, reviewed, edit unmatched)
+  })
+}
+
+// Saves the review and its list of unmatched lines in one change.
+fn save(
+  caller: SignedIn<Text>,
+  allowed: Allowed,
+  bill: Bill,
+  agreement: Agreement,
+  reviewed: Review,
+  edit unmatched: file_changes.Spool,
+) -> Response {
+  var at: Size = 0
+  attachments.create(
+    caller,
+    allowed.partner,
+    database.upload_folder(),
+    unmatched.size,
+    () => unmatched.next(edit at) catch e { fail e.no_effect_error() },
+    database,
+    (state, tx, file) => {
+      if state.agreement_for(allowed.partner, bill.month) != agreement {
+        fail error.conflict(
+          "the agreement has just changed, so send the invoice again",
+          code: "agreement_changed",
+        )
+      }
+
+      invoice = state.save_invoice(allowed.partner, bill.number, bill.month, reviewed, file, tx.now)
+      http.json_of(
+        if invoice.revision == 1 { 201 } else { 200 },
+        invoices.view(bill.number, invoice),
       )
-    }
-
-    invoice = state.save_invoice(allowed.partner, number, month, reviewed, tx.now)
-    http.json_of(if invoice.revision == 1 { 201 } else { 200 }, invoices.view(number, invoice))
-  })
+    },
+  )
 }
 
 // The form's text fields. They come before the extract, whose prices depend on the month.
@@ -98,20 +129,4 @@ fn field(edit form: multipart.Reader, name: Str) -> Text {
 
 fn invalid(name: Str, reason: error.Sentence) -> error.Error {
   error.with_field(error.bad_request(reason), name)
-}
-
-fn rate_lines(edit tally: Tally, source: fn() -> List<u8>? fails error.Error) {
-  var lines = streams.LineReader.new_fail_fast(max_line_bytes)
-  loop {
-    has_line = lines.next(source) catch streams.LineTooLong(long) {
-      fail invalid("extract", "line {long.number} is over {max_line_bytes} bytes")
-    }
-
-    if not has_line { return }
-    if tally.lines == max_calls {
-      fail error.new(413, "the extract has over {max_calls} lines")
-    }
-
-    _ = tally.add_line(lines.line())
-  }
 }

@@ -66,8 +66,8 @@ test "every line counts, however the extract ends" with scenarios {
       ("44,1\r\n44,1\r\n", 2, 0),
       ("to,seconds\n44,1\n\n", 1, 2),
     ]
-    for (extract, matched, unmatched) in extracts {
-      reply = send_invoice(acme, Upload { extract })
+    for (text, matched, unmatched) in extracts {
+      reply = send_invoice(acme, Upload { extract: text })
       expect (reply.int_at("matched"), reply.int_at("unmatched")) == (matched, unmatched)
       expect reply.int_at("lines") == matched + unmatched
     }
@@ -87,7 +87,7 @@ test "a bad form is refused by its field, and leaves the earlier review" with sc
       (Upload { charges: "[{huge},{huge}]" }, "charges"),
       (Upload { charges: `[{"destination":"UK","amount":-1}]` }, "charges[0].amount"),
       (Upload { charges: `[{"destination":"UK","amount":1.005}]` }, "charges[0].amount"),
-      (Upload { extract: "44,1\n" + "4".repeat(max_line_bytes + 1) }, "extract"),
+      (Upload { extract: "44,1\n" + "4".repeat(extract.max_line_bytes + 1) }, "extract"),
     ]
 
     for (mistake, name) in mistakes {

@@ -1,0 +1,65 @@
+import ./terms { Agreement, Destination }
+
+const agreement = Agreement {
+  threshold_percent: 0,
+  destinations: [Destination { name: "UK", prefixes: ["44"], price_per_minute: 1 }],
+}
+
+// Returns the tally, and the rows of the sheet after its header.
+fn rate_in_chunks(text: Str, chunk_size: Int) -> (Tally, List<List<Text>>) {
+  var tally = Tally.new(agreement), written = List<u8>(), at = 0
+  rate(
+    edit tally,
+    () => {
+      if at == text.size { return none }
+      chunk = copy text.bytes[at..min(at + chunk_size, text.size)]
+      at += chunk.size
+      chunk
+    },
+    bytes => written.extend(bytes),
+  )
+
+  (tally, copy csv.rows(written.utf8_lossy(), ',')[1..])
+}
+
+test "an unmatched line is listed with its number and the reason" {
+  (_, rows) = rate_in_chunks("number,seconds\n44,1\n\n33,1\n44,long\n=1+1,5", 1_000)
+  expect rows.map(row => row.join("|")) == [
+    "1|bad_number|number,seconds",
+    "3|unreadable|",
+    "4|no_destination|'33,1",
+    "5|bad_seconds|44,long",
+    "6|bad_number|'=1+1,5",
+  ]
+}
+
+test "a long list has every line" {
+  (tally, rows) = rate_in_chunks("33,1\n".repeat(250), 64)
+  expect tally.unmatched == 250
+  expect rows.map(row => copy row[0]) == List.filled_by(250, i => "{i + 1}")
+}
+
+table Line   | text: Str       | is_matched: Bool {
+  call       | "4420,60\n"     | true
+  windows    | "4420,60,é\r\n" | true
+  elsewhere  | "33,60\n"       | false
+  blank      | "\n"            | false
+  open_quote | "\"4420,60\n"   | false
+}
+
+type ChunkSize = Int where 1 <= it <= 20
+
+test "each line is matched or listed, wherever the chunks end" (
+  lines: List<Line>,
+  chunk_size: ChunkSize,
+) {
+  (tally, rows) = rate_in_chunks(lines.map(line => line.text).join(""), chunk_size)
+  var unmatched = List<Text>()
+  for at, line in lines {
+    if not line.is_matched { unmatched.push("{at + 1}") }
+  }
+
+  expect rows.map(row => copy row[0]) == unmatched
+  expect tally.lines == lines.size and tally.unmatched == unmatched.size
+  expect tally.traffic[0].seconds == 60 * (lines.size - unmatched.size)
+}
