@@ -15,6 +15,7 @@ import ./variance { Amount, Expected }
 
 pub fn add_routes(edit router: http.Router<Text>) {
   router.with(access.for_partners_and_finance, group => {
+    group.read("GET /partners/:partner/invoices", list)
     group.read("GET /partners/:partner/invoices/:number*", show)
     group.stream("GET /partners/:partner/invoices/:number*/unmatched.csv", send_unmatched)
   })
@@ -87,6 +88,20 @@ pub fn view(number: Str, invoice: Invoice) -> InvoiceView {
     summary: format.Flat(summarize(number, invoice)),
     destinations: invoice.review.findings.map(view_finding),
   }
+}
+
+type PageSize = Int where 1 <= it <= 200
+data Wanted is http.Query { from: Text = "", limit: PageSize = 50 }
+data InvoiceList is Json { invoices: List<Summary>, next: Text? }
+
+fn list(caller: SignedIn<Text>, request: Request, partner: Str, wanted: Wanted) -> InvoiceList {
+  allowed = access.allow(caller, partner)
+  database.read(request, state => {
+    rows = state.invoices.all().under(allowed.partner)
+    page =
+      rows.page(wanted.from, wanted.limit, ((_, number), invoice) => summarize(number, invoice))
+    InvoiceList { invoices: page.items, next: page.next }
+  })
 }
 
 fn show(

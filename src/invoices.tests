@@ -18,3 +18,20 @@ test "the partner and finance download the latest upload's unmatched lines" with
     expect finance.get(path).body == header
   })
 }
+
+test "a partner lists its own invoices, a page at a time" with scenarios {
+  with_server(() => {
+    finance = signed_in("admin")
+    (acme, bolt) = (add_partner(finance, "acme"), add_partner(finance, "bolt"))
+    for number in ["C", "A", "B", "A"] { _ = send_invoice(acme, Upload { number }) }
+
+    first = acme.get("/partners/acme/invoices?limit=2")
+    expect first.text_at("invoices.0.number") == "A" and first.text_at("invoices.1.number") == "B"
+    rest = acme.get("/partners/acme/invoices?from={first.text_at("next")}")
+    expect rest.int_at("invoices.size") == 1 and rest.text_at("invoices.0.number") == "C"
+
+    expect finance.get("/partners/acme/invoices").int_at("invoices.size") == 3
+    expect bolt.get("/partners/bolt/invoices").int_at("invoices.size") == 0
+    expect bolt.get("/partners/acme/invoices").status() == 404
+  })
+}
