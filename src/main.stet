@@ -11,6 +11,7 @@ import server/members
 import server/saved_state
 import ./accounts
 import ./agreements
+import ./disputes
 import ./invoices
 import ./keys
 import ./partners
@@ -29,6 +30,7 @@ fn add_routes(edit router: http.Router<Text>) {
   keys.add_routes(edit router)
   uploads.add_routes(edit router)
   invoices.add_routes(edit router)
+  disputes.add_routes(edit router)
   router.health("/healthz", () => true)
 }
 

@@ -42,6 +42,14 @@ pub data Invoice {
   unmatched_lines: attachments.File,
 }
 
+pub data InvoiceIndexes { month_and_partner: store.Index<(YearMonth, Text)> }
+
+pub InvoiceIndexes is store.Indexes<(Text, Text), Invoice> {
+  fn add_keys(edit self, key: (Text, Text), invoice: Invoice) {
+    @month_and_partner.add((invoice.month, key.0))
+  }
+}
+
 pub type State {
   pub partners: store.Table<Text, Partner> = store.Table(),
 
@@ -49,7 +57,7 @@ pub type State {
   pub agreements: store.Table<(Text, YearMonth), Agreement> = store.Table(),
 
   // By partner and number, so that a number can't have two reviews.
-  pub invoices: store.Table<(Text, Text), Invoice> = store.Table(),
+  pub invoices: store.Table<(Text, Text), Invoice, store.InMemory, InvoiceIndexes> = store.Table(),
 }
 
 pub State is store.Tables

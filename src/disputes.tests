@@ -1,0 +1,38 @@
+import server/scenarios { TestClient, anonymous }
+import ./scenes { Upload, add_partner, send_invoice, signed_in, with_server }
+
+fn rows_of(finance: TestClient, month: Str) -> List<Text> {
+  csv.rows(finance.get("/disputes/{month}").body, ',').map(row => row.join("|"))
+}
+
+test "a month's sheet has each partner's disputed destinations, and nothing else" with scenarios {
+  with_server(() => {
+    finance = signed_in("admin")
+    (acme, bolt) = (add_partner(finance, "acme"), add_partner(finance, "bolt"))
+    _ = send_invoice(bolt, Upload { charges: `[{"destination":"=evil()","amount":1}]` })
+    _ = send_invoice(acme)
+    _ = send_invoice(acme, Upload { number: "INV-2", charges: "[]" })
+    _ = send_invoice(acme, Upload { number: "INV-3", month: "2027-02" })
+
+    expect rows_of(finance, "2027-01") == [
+      "partner|invoice|destination|calls|seconds|expected|threshold_percent|invoiced|disputed",
+      "acme|INV-1|UK mobile|2|6000|10.0000|2.00|15.00|4.80",
+      "bolt|INV-1|'=evil()|0|0|0.0000|2.00|1.00|1.00",
+    ]
+
+    expect acme.get("/disputes/2027-01").status() == 401
+    expect anonymous().get("/disputes/2027-01").status() == 401
+  })
+}
+
+test "an invoice that's sent again is disputed once, in its latest month" with scenarios {
+  with_server(() => {
+    finance = signed_in("admin")
+    acme = add_partner(finance, "acme")
+    for _ in 0..2 { _ = send_invoice(acme) }
+    expect rows_of(finance, "2027-01").size == 2
+
+    _ = send_invoice(acme, Upload { month: "2027-02" })
+    expect rows_of(finance, "2027-01").size == 1 and rows_of(finance, "2027-02").size == 2
+  })
+}
