@@ -101,7 +101,7 @@ pub State is saved_state.Stored {
 
   fn rules(before: State, after: State, edit tx: Tx) {
     // A new table won't compile until it's listed here.
-    State { partners, agreements, invoices: _ } = after
+    State { partners, agreements, invoices } = after
     is_finance = tx.role >= finance_role
 
     partners_by_finance = partners.all_changes(before.partners, (_, _, _) => is_finance)
@@ -109,5 +109,38 @@ pub State is saved_state.Stored {
 
     prices_by_finance = agreements.all_changes(before.agreements, (_, _, _) => is_finance)
     tx.guard_rule("only finance changes an agreement", prices_by_finance)
+
+    are_reviews_kept = invoices.all_changes(before.invoices, (_, earlier, later) => {
+      match (earlier, later) {
+        (none, some(first)) => first.revision == 1
+        (some(was), some(now)) => now.revision == was.revision + 1
+          or (now.revision == was.revision and now.review == was.review and now.month == was.month)
+        (_, none) => false
+      }
+    })
+
+    tx.guard_rule("a review only gives way to its next revision", are_reviews_kept)
+
+    // These keep one partner from filling the server's memory, or a month's sheet.
+    within_total = invoices.all_changes(before.invoices, ((partner, _), _, _) => {
+      invoices.count_under(partner) <= 2_000
+    })
+
+    tx.guard_rule(
+      "a partner has at most 2,000 invoices",
+      within_total,
+      message: "You have too many invoices.",
+    )
+
+    within_month = invoices.all_changes(before.invoices, ((partner, _), _, later) => {
+      month = later?.month else return true
+      invoices.count_by(it => it.month_and_partner, (month, partner)) <= 100
+    })
+
+    tx.guard_rule(
+      "a partner has at most 100 invoices a month",
+      within_month,
+      message: "You have too many invoices for that month.",
+    )
   }
 }

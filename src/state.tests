@@ -1,5 +1,6 @@
 // These tests break each rule in `State.rules` on purpose. The routes never do, so nothing else
 // would notice if a rule were weakened or removed.
+import ./rating { Tally }
 
 // Returns whether the rules let a caller who has `role` make this edit to `before`.
 fn is_allowed(before: State, role: Int, make_edit: fn(edit State)) -> Bool {
@@ -22,4 +23,43 @@ test "only finance changes an agreement" {
   agreement = Agreement { threshold_percent: 2, destinations: [] }
   expect is_allowed(State {}, finance_role, state => state.agreements.put(key, agreement))
   expect not is_allowed(State {}, 0, state => state.agreements.put(key, agreement))
+}
+
+fn save_empty(
+  edit state: State,
+  number: InvoiceNumber,
+  month: YearMonth = january,
+  threshold: terms.Percent = 2,
+) {
+  tally = Tally.new(Agreement { threshold_percent: threshold, destinations: [] })
+  review = Review.new([], tally, threshold)
+  _ = state.save_invoice("acme", number, month, review, attachments.fake_file(), Moment.epoch())
+}
+
+test "a review only gives way to its next revision" {
+  var before = State {}
+  save_empty(edit before, "A")
+  expect is_allowed(before, 0, state => save_empty(edit state, "A", threshold: 3))
+  expect not is_allowed(before, finance_role, state => state.invoices.remove(("acme", "A")))
+  expect not is_allowed(before, 0, state => {
+    state.invoices.remove(("acme", "A"))
+    save_empty(edit state, "A", threshold: 3)
+  })
+}
+
+fn month_after(months: Int) -> YearMonth { january.plus_months(months) else panic("it's in range") }
+
+test "a partner has at most 100 invoices a month, and can still replace them" {
+  var full = State {}
+  for i in 0..100 { save_empty(edit full, "{i}") }
+  expect is_allowed(full, 0, state => save_empty(edit state, "0"))
+  expect is_allowed(full, 0, state => save_empty(edit state, "new", month_after(1)))
+  expect not is_allowed(full, 0, state => save_empty(edit state, "new"))
+}
+
+test "a partner has at most 2,000 invoices, and can still replace them" {
+  var full = State {}
+  for i in 0..2_000 { save_empty(edit full, "{i}", month_after(i)) }
+  expect is_allowed(full, 0, state => save_empty(edit state, "0"))
+  expect not is_allowed(full, 0, state => save_empty(edit state, "new"))
 }
