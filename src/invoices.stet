@@ -43,6 +43,7 @@ data Summary {
   month: YearMonth,
   revision: Int,
   received_at: Moment,
+  notified_at: Moment?,
   outcome: Outcome,
   threshold_percent: Percent,
   invoiced: Amount,
@@ -60,6 +61,7 @@ fn summarize(number: Str, invoice: Invoice) -> Summary {
     month: invoice.month,
     revision: invoice.revision,
     received_at: invoice.received_at,
+    notified_at: invoice.notified_at,
     outcome: outcome_of(invoice.review.disputed),
     threshold_percent: invoice.review.threshold_percent,
     invoiced: invoice.review.invoiced,

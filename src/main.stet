@@ -14,6 +14,7 @@ import ./agreements
 import ./disputes
 import ./invoices
 import ./keys
+import ./notices { Mailer }
 import ./partners
 import ./state { database, finance_role }
 import ./uploads
@@ -23,7 +24,9 @@ const store_options = saved_state.Options {
   files: attachments.Options { max_bytes_per_owner: 16 << 30 },
 }
 
-fn add_routes(edit router: http.Router<Text>) {
+fn add_routes(edit router: http.Router<Text>, mailer: Mailer) {
+  from mailer
+
   accounts.add_routes(edit router)
   partners.add_routes(edit router)
   agreements.add_routes(edit router)
@@ -31,6 +34,7 @@ fn add_routes(edit router: http.Router<Text>) {
   uploads.add_routes(edit router)
   invoices.add_routes(edit router)
   disputes.add_routes(edit router)
+  notices.send_in_background(edit router, mailer)
   router.health("/healthz", () => true)
 }
 
@@ -50,16 +54,18 @@ fn main() {
 
   // Check the settings first, since opening the data may upgrade it, and that can't be undone.
   http_config.validate(host)
+  _ = Mailer.from_settings()
   with saved_state.Store = database.open(store_options) {
     members.add_admin_from_env("ADMIN_NAME", "ADMIN_PASSWORD", database, role: accounts.admin_role)
     cores.each(config.core_count(port), _ => {
+      mailer = Mailer.from_settings()
       http.serve(
         host,
         port,
         http_config,
         sign_in,
         http.coded_errors,
-        add_routes,
+        router => add_routes(edit router, mailer),
         store: database.upkeep(),
       )
     })

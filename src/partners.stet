@@ -2,6 +2,7 @@
 import json { Json }
 import server/http { Request, Response, Staff }
 import server/verbs { Verbs }
+import ./notices
 import ./state { database, Email, Partner, PartnerId, PartnerName }
 
 pub fn add_routes(edit router: http.Router<Text>) {
@@ -24,10 +25,11 @@ fn list(_: Staff<Text>, request: Request) -> PartnerList {
 }
 
 fn save(caller: Staff<Text>, request: Request, partner: PartnerId, details: Details) -> Response {
-  database.write(request, caller, (state, _) => {
+  database.write(request, caller, (state, tx) => {
     status: u16 = if state.partners.has(partner) { 200 } else { 201 }
     row = Partner { name: details.name, email: details.email }
     state.partners.put(partner, row)
+    notices.retry_for(edit tx, partner)
     http.json_of(status, view(partner, row))
   })
 }

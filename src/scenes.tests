@@ -5,7 +5,16 @@ import server/scenarios { Reply, TestClient, anonymous, as_user }
 import ./main
 
 pub fn with_server(scene: fn()) {
-  scenarios.run(main.main, settings: ["ADMIN_NAME=admin", "ADMIN_PASSWORD=admin password"], scene)
+  scenarios.run(
+    main.main,
+    settings: [
+      "ADMIN_NAME=admin",
+      "ADMIN_PASSWORD=admin password",
+      "MAIL_FROM=desk@example.com",
+      "SMTP={scenarios.mail_relay_address("smtp")}",
+    ],
+    scene,
+  )
 }
 
 pub fn signed_in(name: Str) -> TestClient {

@@ -40,6 +40,7 @@ pub data Invoice {
   received_at: Moment,
   review: Review,
   unmatched_lines: attachments.File,
+  notified_at: Moment? = none,  // When the mail relay took this revision's notice.
 }
 
 pub data InvoiceIndexes { month_and_partner: store.Index<(YearMonth, Text)> }
@@ -98,6 +99,7 @@ pub fn State.save_invoice(
 pub State is saved_state.Stored {
   keeps_members = true
   keeps_files = true
+  keeps_jobs = true
 
   fn rules(before: State, after: State, edit tx: Tx) {
     // A new table won't compile until it's listed here.

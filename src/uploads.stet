@@ -13,6 +13,7 @@ import server/verbs { Verbs }
 import ./access { Allowed }
 import ./extract
 import ./invoices
+import ./notices { Notice }
 import ./rating { Tally }
 import ./review { Charges, Review }
 import ./state { database, InvoiceNumber }
@@ -99,6 +100,12 @@ fn save(
       }
 
       invoice = state.save_invoice(allowed.partner, bill.number, bill.month, reviewed, file, tx.now)
+      notices.queue(edit tx, Notice {
+        partner: allowed.partner,
+        number: bill.number,
+        revision: invoice.revision,
+      })
+
       http.json_of(
         if invoice.revision == 1 { 201 } else { 200 },
         invoices.view(bill.number, invoice),

@@ -3,6 +3,14 @@ import ./scenes {
   Upload, add_partner, send_form, send_invoice, usual_agreement, signed_in, with_server,
 }
 
+// Returns the invoice as it's now shown, but for `notified_at`, which is only added after the
+// reply.
+fn saved_review(acme: scenarios.TestClient) -> Text {
+  wait(1s)
+  reply = acme.get("/partners/acme/invoices/INV-1")
+  reply.body.replace(`"notified_at":` + reply.json_at("notified_at") + ",", "")
+}
+
 test "an invoice is reviewed, and only the excess is disputed" with scenarios {
   with_server(() => {
     acme = add_partner(signed_in("admin"), "acme")
@@ -14,7 +22,7 @@ test "an invoice is reviewed, and only the excess is disputed" with scenarios {
     expect reply.json_at("destinations.1")
       == `{"destination":"UK mobile","outcome":"disputed","calls":2,"seconds":6000,`
         + `"price_per_minute":0.100000,"expected":10.0000,"invoiced":15.00,"disputed":4.80}`
-    expect acme.get("/partners/acme/invoices/INV-1").body == reply.body
+    expect saved_review(acme) == reply.body
   })
 }
 
@@ -100,7 +108,7 @@ test "a bad form is refused by its field, and leaves the earlier review" with sc
     expect send_form(acme, "acme", parts[..3]).text_at("field") == "extract"
     expect send_form(acme, "acme", parts.reversed()).text_at("field") == "number"
     expect send_form(acme, "acme", parts + [:field("month", "2027-02")]).status() == 400
-    expect acme.get("/partners/acme/invoices/INV-1").body == first.body
+    expect saved_review(acme) == first.body
   })
 }
 
@@ -154,7 +162,7 @@ test "uploads of one number at the same time leave one review" with scenarios {
 
     expect replies.map(reply => reply.int_at("revision")).sorted() == [1, 2, 3]
     last = replies.max_by(reply => reply.int_at("revision")) else panic("there are three")
-    expect acme.get("/partners/acme/invoices/INV-1").body == last.body
+    expect saved_review(acme) == last.body
     expect scenarios.stored_rows("invoices").size == 1
   })
 }

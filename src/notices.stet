@@ -1,0 +1,111 @@
+// Mails a partner the outcome of each upload. The job is saved in the same change as the review.
+import json { Json }
+import settings
+import smtp
+import server/http
+import server/jobs
+import server/mail
+import server/saved_state { Tx }
+import ./review { Finding }
+import ./state { database, Invoice, State }
+
+pub data Notice { partner: Text, number: Text, revision: Int }
+pub Notice is Json { is_saved = true }
+
+data Notices {}
+
+Notices is jobs.Queue {
+  name = "notices"
+  Value = Notice
+}
+
+pub fn queue(edit tx: Tx, notice: Notice) { Notices {}.add(edit tx, notice.partner, notice) }
+
+// Tries a partner's unsent notices now, including those that were given up for a bad address.
+pub fn retry_for(edit tx: Tx, partner: Str) { Notices {}.retry_now_for(edit tx, partner) }
+
+pub unique type Mailer { relay: mail.Relay, sender: smtp.Address }
+
+pub fn Mailer.from_settings() -> Mailer {
+  sender = settings.parsed("MAIL_FROM", smtp.Address.parse, "an email address")
+    else fail settings.invalid("MAIL_FROM", "it isn't set")
+  relay = mail.relay("SMTP")
+  if not settings.has("SMTP_LOGIN") { return Mailer { relay, sender } }
+  Mailer { relay: relay.with_login_from_env("SMTP_LOGIN"), sender }
+}
+
+pub fn send_in_background(edit router: http.Router<Text>, mailer: Mailer) {
+  from mailer
+
+  // A partner's notices go one at a time, so an earlier revision's can't overtake a later one's.
+  options = jobs.Options { give_up: :after(24h * 30), max_concurrent_per_owner: 1 }
+  router.background(
+    () => Notices {}.run(database, :one_peer, job => mailer.send(job), mark_sent, options)
+  )
+}
+
+fn Mailer.send(self, job: jobs.Job<Notice>) {
+  Notice { partner, number, revision } = job.value
+  (invoice, recipient) = look_up(database.state(), partner, number)
+  if invoice.revision != revision { return }  // The later upload has a notice of its own.
+
+  address = smtp.Address.parse(recipient) else panic("a saved address was checked")
+  email = smtp.Mail {
+    sender: smtp.Mailbox { name: "", address: @sender },
+    to: [smtp.Mailbox { name: "", address }],
+    subject: subject(number, invoice),
+    text: body(number, invoice),
+  }
+
+  jobs.require_sent(mail.try_send_smtp(@relay, job.idempotency_key, email))
+}
+
+// Returns the invoice, and its partner's address as it is now.
+fn look_up(state: State, partner: Str, number: Str) -> (Invoice, Text) {
+  invoice = state.invoices.get((partner, number)) else panic("an invoice is never removed")
+  recipient = state.partners.get(partner) else panic("a partner is never removed")
+  (invoice, recipient.email)
+}
+
+fn mark_sent(edit state: State, edit tx: Tx, notice: Notice, _: ()) {
+  _ = state.invoices.update((notice.partner, notice.number), invoice => {
+    if invoice.revision == notice.revision { invoice.notified_at = tx.now }
+  })
+}
+
+fn subject(number: Str, invoice: Invoice) -> Text {
+  disputed = invoice.review.disputed
+  if disputed > 0 { "Invoice {number}: {disputed} disputed" } else { "Invoice {number}: accepted" }
+}
+
+fn body(number: Str, invoice: Invoice) -> Text {
+  review = invoice.review
+  var paragraphs: List<Text> = ["We have reviewed your invoice {number} for {invoice.month}."]
+  if invoice.revision > 1 {
+    paragraphs.push("This is revision {invoice.revision}, which replaces any earlier review of it.")
+  }
+
+  if review.disputed > 0 {
+    paragraphs.push(
+      "We dispute {review.disputed} of the {review.invoiced} invoiced. That is the part of these charges that is more than {review.threshold_percent}% over the expected amount:"
+    )
+    paragraphs.push(review.findings.filter(each => each.is_disputed()).map(describe).join("\n"))
+  } else {
+    paragraphs.push("We accept all of the {review.invoiced} invoiced.")
+  }
+
+  paragraphs.push(
+    "Lines in the extract: {review.lines} ({review.matched} matched, {review.unmatched} unmatched)."
+  )
+  paragraphs.join("\n\n") + "\n"
+}
+
+fn describe(finding: Finding) -> Text {
+  expected = if finding.is_agreed {
+    "expected {finding.usage.expected()}"
+  } else {
+    "not in the agreement"
+  }
+
+  "- {finding.destination}: {finding.disputed} disputed (invoiced {finding.invoiced}, {expected})"
+}
