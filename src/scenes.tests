@@ -60,7 +60,7 @@ pub fn Upload.parts(self) -> List<multipart.Part> {
 }
 
 pub fn send_form(client: TestClient, partner: Str, parts: [multipart.Part]) -> Reply {
-  form = multipart.encode(parts)
+  form = multipart.encode(parts) catch e { panic("the form is invalid: {e}") }
   client.with_header("content-type", form.content_type)
     .call_with_bytes("POST", "/partners/{partner}/invoices", form.body)
 }

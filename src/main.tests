@@ -1,0 +1,84 @@
+// Tests of the whole server, under faults and hostile callers.
+import tasks
+import server/access_test { Customer }
+import server/request_search
+import server/scenarios { checkpoint, wait }
+import ./scenes { Upload, add_partner, send_invoice, signed_in, with_server }
+
+// This runs many times, each with a different fault inside `simulate`: a crash, a power loss, a
+// full disk, or a mail that's lost or held up.
+test "whatever fails, a replaced review is whole, is the only one, and is mailed" with scenarios {
+  set_time_limit(5m)
+  with_server(() => {
+    acme = add_partner(signed_in("admin"), "acme")
+    since = checkpoint()
+    _ = send_invoice(acme)
+
+    second = Upload { charges: `[{"destination":"UK","amount":3}]`, extract: "44,60\n1,1\n2,2\n" }
+    reply = simulate(() => {
+      sent = send_invoice(acme, second)
+      wait(1s)  // The notice is sent in this time.
+      sent
+    })
+
+    saved = acme.get("/partners/acme/invoices/INV-1")
+    is_replaced = saved.int_at("revision") == 2
+    if reply.end is :status(200) { expect is_replaced }
+    expect acme.get("/partners/acme/invoices").int_at("invoices.size") == 1
+
+    (disputed, unmatched) = if is_replaced { ("2.97", 2) } else { ("4.80", 1) }
+    expect saved.json_at("disputed") == disputed and saved.int_at("unmatched") == unmatched
+    expect acme.get("/partners/acme/invoices/INV-1/unmatched.csv").body.lines().size
+      == 1 + unmatched
+
+    expect scenarios.becomes_true(30m, () => {
+      acme.get("/partners/acme/invoices/INV-1").contains("notified_at")
+    })
+
+    last_mail = scenarios.last_as_reply(since.outgoing_calls("MAIL acme@example.com"))
+    expect last_mail.header("subject") == "Invoice INV-1: {disputed} disputed"
+  })
+}
+
+// A customer is a partner, with one invoice and a spare key that finance revokes.
+fn set_up_partner(name: Str) -> Customer {
+  finance = signed_in("admin")
+  script = add_partner(finance, name)
+  _ = send_invoice(script, Upload { number: "{name}-1", extract: "44,60\n1,1,{name}\n" })
+
+  // The searches can't guess a password, so this shows them a change of one that works.
+  _ = finance.post("/staff", `{"name":"NAME","password":"NAME password"}`.replace("NAME", name))
+  change = `{"password":"NAME password","new_password":"another password"}`.replace("NAME", name)
+  expect signed_in(name).put("/password", change).status() == 200
+
+  key = finance.post("/partners/{name}/keys", `{"label":"spare"}`)
+  spare =
+    scenarios.as_user("{name} spare").with_header("authorization", "Bearer {key.text_at("key")}")
+  Customer {
+    people: [script],
+    staff: [finance],
+    staff_only: [
+      "/partners",
+      "/partners/:partner",
+      "/partners/:partner/agreements/*",
+      "/partners/:partner/keys/*",
+      "/disputes/*",
+      "/staff/*",
+      "/password",
+      "/logout",
+    ],
+    leavers: [
+      (spare, finance.new_request("DELETE", "/partners/{name}/keys/{key.text_at("id")}", "")),
+    ],
+  }
+}
+
+test "each route keeps partners apart" with scenarios {
+  set_time_limit(5m)
+  access_test.run(with_server, set_up_partner)
+}
+
+test "no sequence of requests breaks a rule" (seed: request_search.Seed) with scenarios {
+  set_time_limit(5m)
+  request_search.run(with_server, seed, set_up_partner)
+}
