@@ -1,0 +1,82 @@
+#!/bin/sh
+# Sends the built server the largest agreement, invoice and extract that it takes, and checks that
+# the review is still there after a kill.
+set -e
+
+export ADMIN_NAME=admin ADMIN_PASSWORD='a long password' MAIL_FROM=desk@example.com SMTP=log
+export STET_MEMORY=1G
+
+start() {
+  "$PROGRAM" >>server.log 2>&1 &
+  server=$!
+  curl -fs --retry 30 --retry-delay 1 --retry-connrefused -o /dev/null "$URL/healthz"
+}
+
+# call CREDENTIAL PATH [curl's options]
+call() {
+  credential=$1 path=$2
+  shift 2
+  curl -sS -H "Authorization: Bearer $credential" "$@" "$URL$path"
+}
+
+text_field() { sed "s/.*\"$1\":\"\([^\"]*\)\".*/\1/"; }
+
+expect() {
+  grep -qF -- "$2" "$1" || { echo "$1 lacks $2: $(head -c 500 "$1")"; exit 1; }
+}
+
+upload() {
+  call "$key" /partners/acme/invoices -F number=INV-1 -F month=2027-01 -F 'charges=<charges.json' -F "extract=@$1"
+}
+
+trap 'kill $server 2>/dev/null || true' EXIT
+start
+token=$(curl -fsS "$URL/login" --json '{"name":"admin","password":"a long password"}' | text_field token)
+call "$token" /partners/acme -f -X PUT --json '{"name":"Acme","email":"acme@example.com"}' >/dev/null
+key=$(call "$token" /partners/acme/keys -f --json '{"label":"billing"}' | text_field key)
+
+# 5,000 destinations of 150 prefixes each, which is nearly 8 MiB.
+awk 'BEGIN {
+  printf "{\"threshold_percent\":2,\"destinations\":["
+  for (d = 1000; d < 6000; d++) {
+    printf "%s{\"name\":\"to %d\",\"price_per_minute\":0.01,\"prefixes\":[", (d > 1000 ? "," : ""), d
+    for (p = 0; p < 150; p++) printf "%s\"%d%03d\"", (p ? "," : ""), d, p
+    printf "]}"
+  }
+  print "]}"
+}' >agreement.json
+call "$token" /partners/acme/agreements/2027-01 -f -X PUT --json @agreement.json
+call "$token" /partners/acme/agreements/2027-01 -f >saved-agreement.json
+expect saved-agreement.json '"5999149"'
+
+awk 'BEGIN {
+  for (d = 1000; d < 6000; d++) printf "%s{\"destination\":\"to %d\",\"amount\":40}", (d > 1000 ? "," : "["), d
+  print "]"
+}' >charges.json
+
+# 20 million lines. Each destination has 3,800 calls of a minute, so 38.00 is expected, 38.76 is
+# allowed and 1.24 is disputed. The other million lines have no destination.
+awk 'BEGIN {
+  for (i = 0; i < 95000; i++) printf "%d%03d4567,60\n", 1000 + i % 5000, i % 150
+  for (i = 0; i < 5000; i++) print "99991234567,60"
+}' >part.csv
+for _ in $(seq 200); do cat part.csv; done >calls.csv
+upload calls.csv >review.json
+expect review.json '"invoiced":200000.00,"disputed":6200.00,"lines":20000000,"matched":19000000,"unmatched":1000000,'
+
+echo "10000004567,60" >>calls.csv
+upload calls.csv >refusal.json
+expect refusal.json 'over 20000000 lines'
+
+kill -9 $server
+wait $server || true
+start
+call "$key" /partners/acme/invoices/INV-1 -f >saved.json
+expect saved.json '"revision":1,'
+expect saved.json '"disputed":6200.00,'
+expect server.log 'to 5999: 1.24 disputed'
+test "$(call "$key" /partners/acme/invoices/INV-1/unmatched.csv -f | wc -l)" -eq 1000001
+test "$(call "$token" /disputes/2027-01 -f | grep -c ',38.0000,2.00,40.00,1.24')" -eq 5000
+
+kill $server
+wait $server
