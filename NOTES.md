@@ -14,3 +14,20 @@
 4. An invoice has one review. Sending its number again replaces that review.
 5. A partner sees and sends only its own invoices, and only finance sets prices.
 6. A partner is told the outcome of its invoice, even if the server or the mail relay was down.
+
+## Other rules
+- A charge names its destination exactly as the agreement does. Charges for the same destination are added up, and none can be negative. Amounts have no currency.
+- Each destination stands alone, so a low charge for one doesn't offset a high one for another.
+- A review leaves out destinations that had no calls and no charge. It shows the expected amount rounded to four places.
+- An invoice's number is its partner's own, and is compared exactly, so INV-1 and inv-1 are two invoices. It's 1 to 100 printable ASCII characters, with no spaces around them, and isn't "." or "..".
+- Of two uploads under one number, the one that finishes last stays. It may move the invoice to another month. A refused upload leaves the earlier review as it was.
+- A month with no agreement gets 409, and so does an upload whose agreement changes while it's being read.
+- Changing an agreement doesn't change saved reviews. The partner has to send the invoice again.
+- An agreement can't repeat a name or a prefix.
+- An unmatched line's reason is `unreadable` (not two cells of CSV), `bad_number` (not digits, after an optional +), `bad_seconds` (not a whole number from 0 to a week) or `no_destination`.
+- In both sheets, a ' comes before any text that a spreadsheet would run or turn into a number.
+- Every upload is mailed, whether it's accepted or disputed, unless it's replaced before its mail goes. A mail may arrive twice. `notified_at` says when the relay took it.
+- A mail is tried for 30 days, or until the relay refuses its address. For 30 days after that, saving the partner tries it again.
+- Partners and invoices can't be deleted. A key works until it's revoked, even if whoever made it is removed.
+- An upload may have 2 GiB, 20 million lines of up to 64 KiB, and 5,000 charges that add up to 10 billion. An agreement may have 8 MiB, 5,000 destinations, prices up to 1,000 a minute with six places, and a threshold up to 100% with two.
+- A partner may have 4 uploads under way, 100 invoices for a month, 2,000 in all, and 16 GiB of unmatched lines.
