@@ -28,10 +28,10 @@ Finance adds a partner, its agreement and a key for its script:
 
 The partner sends an invoice. Its mobile calls should cost 10.00, and 10.20 is allowed, so 4.80 of the 15.00 is disputed:
 
-    printf '442071234567,6000\n447700900123,6000\n15551234,60\n' > /tmp/calls.csv
+    printf '442071234567,6000\n447700900123,6000\n15551234,60\n' > calls.csv
     curl -H "$acme" $url/partners/acme/invoices -F number=INV-1 -F month=2027-01 \
       -F 'charges=[{"destination": "UK", "amount": 2.04}, {"destination": "UK mobile", "amount": 15.00}]' \
-      -F extract=@/tmp/calls.csv
+      -F extract=@calls.csv
     curl -H "$acme" $url/partners/acme/invoices/INV-1/unmatched.csv
     curl -H "$finance" $url/disputes/2027-01
 
