@@ -42,6 +42,8 @@ pub fn Tally.new(agreement: Agreement) -> Tally {
 pub fn Tally.add_line(edit self, line: [u8]) -> Unmatched? {
   require @lines < max_calls
   claim @lines == old @lines + 1
+  claim @traffic.size == (old @traffic).size
+    and every at in 0..@traffic.size { @traffic[at].calls >= (old @traffic)[at].calls }
   claim if result is none {
     @unmatched == old @unmatched
   } else {
