@@ -43,6 +43,10 @@ pub data Invoice {
   notified_at: Moment? = none,  // When the mail relay took this revision's notice.
 }
 
+fn Invoice.differs_only_in_notice(self, other: Invoice) -> Bool {
+  self == Invoice { ..other, notified_at: @notified_at }
+}
+
 pub data InvoiceIndexes { month_and_partner: store.Index<(YearMonth, Text)> }
 
 pub InvoiceIndexes is store.Indexes<(Text, Text), Invoice> {
@@ -96,6 +100,15 @@ pub fn State.save_invoice(
   invoice
 }
 
+// No saved agreement gives a charge or a call two prices.
+spec fn State.has_clear_prices(self) -> Bool {
+  every key: (Text, YearMonth) {
+    if @agreements.row(key) is some(agreement) { agreement.is_unambiguous() }
+  }
+}
+
+pub proof fn new_state_has_clear_prices() { claim State {}.has_clear_prices() }
+
 pub State is saved_state.Stored {
   keeps_members = true
   keeps_files = true
@@ -107,21 +120,35 @@ pub State is saved_state.Stored {
     is_finance = tx.role >= finance_role
 
     partners_by_finance = partners.all_changes(before.partners, (_, _, _) => is_finance)
-    tx.guard_rule("only finance changes a partner", partners_by_finance)
+    kept_partners_by_finance = tx.keeps_rule("only finance changes a partner", partners_by_finance)
+    proved require kept_partners_by_finance
+
+    // A notice that's waiting to be sent needs its partner's address.
+    are_partners_kept = partners.all_changes(before.partners, (_, _, later) => later is not none)
+    kept_partners = tx.keeps_rule("a partner is never removed", are_partners_kept)
+    proved require kept_partners
 
     prices_by_finance = agreements.all_changes(before.agreements, (_, _, _) => is_finance)
-    tx.guard_rule("only finance changes an agreement", prices_by_finance)
+    kept_prices_by_finance = tx.keeps_rule("only finance changes an agreement", prices_by_finance)
+    proved require kept_prices_by_finance
+
+    // This is proved but not guarded, since checking a large agreement again would hold up every
+    // other writer.
+    if not tx.skips_proof {
+      proved require if before.has_clear_prices() { after.has_clear_prices() }
+    }
 
     are_reviews_kept = invoices.all_changes(before.invoices, (_, earlier, later) => {
       match (earlier, later) {
         (none, some(first)) => first.revision == 1
-        (some(was), some(now)) => now.revision == was.revision + 1
-          or (now.revision == was.revision and now.review == was.review and now.month == was.month)
+        (some(was), some(now)) =>
+          now.revision == was.revision + 1 or now.differs_only_in_notice(was)
         (_, none) => false
       }
     })
 
-    tx.guard_rule("a review only gives way to its next revision", are_reviews_kept)
+    kept_reviews = tx.keeps_rule("a review only gives way to its next revision", are_reviews_kept)
+    proved require kept_reviews
 
     // These keep one partner from filling the server's memory, or a month's sheet.
     within_total = invoices.all_changes(before.invoices, ((partner, _), _, _) => {

@@ -16,6 +16,12 @@ test "only finance changes a partner" {
   expect not is_allowed(State {}, 0, state => state.partners.put("acme", acme))
 }
 
+test "a partner is never removed" {
+  var before = State {}
+  before.partners.put("acme", Partner { name: "Acme", email: "billing@acme.example" })
+  expect not is_allowed(before, finance_role, state => state.partners.remove("acme"))
+}
+
 const january = YearMonth { year: 2027, month: 1 }
 
 test "only finance changes an agreement" {
@@ -44,6 +50,24 @@ test "a review only gives way to its next revision" {
   expect not is_allowed(before, 0, state => {
     state.invoices.remove(("acme", "A"))
     save_empty(edit state, "A", threshold: 3)
+  })
+}
+
+test "only the time of its notice changes within a revision" {
+  var before = State {}
+  save_empty(edit before, "A")
+  key = ("acme", "A")
+  later = Moment.epoch() + 1h
+  expect is_allowed(before, 0, state => {
+    _ = state.invoices.update(key, invoice => { invoice.notified_at = later })
+  })
+
+  expect not is_allowed(before, 0, state => {
+    _ = state.invoices.update(key, invoice => { invoice.received_at = later })
+  })
+
+  expect not is_allowed(before, 0, state => {
+    _ = state.invoices.update(key, invoice => { invoice.month = month_after(1) })
   })
 }
 

@@ -34,16 +34,57 @@ pub data Agreement { threshold_percent: Percent, destinations: List<Destination>
 
 pub Agreement is Json
 
+pub spec fn have_distinct_names(destinations: [Destination]) -> Bool {
+  every later in 0..destinations.size {
+    every earlier in 0..later { destinations[earlier].name != destinations[later].name }
+  }
+}
+
+pub spec fn have_distinct_prefixes(destinations: [Destination]) -> Bool {
+  every later in 0..destinations.size {
+    every earlier in 0..later {
+      every prefix in destinations[later].prefixes {
+        not destinations[earlier].prefixes.has(prefix)
+      }
+    }
+  }
+}
+
+// Whether no charge and no call could have two prices.
+pub spec fn Agreement.is_unambiguous(self) -> Bool {
+  have_distinct_names(@destinations) and have_distinct_prefixes(@destinations)
+}
+
 // Something that's in an agreement twice, so that a call or a charge could have two prices.
 // `at` is the position of the destination that repeats it.
 pub type Repeat = name(at: Int) | prefix(at: Int)
 
 pub fn Agreement.first_repeat(self) -> Repeat? {
+  claim if result is none { @is_unambiguous() }
+
   var names = Set<Text>(), prefixes = Set<Text>()
   for at, destination in @destinations {
+    invariant have_distinct_names(@destinations[..at])
+      and have_distinct_prefixes(@destinations[..at])
+    invariant every earlier in 0..at { names.has(@destinations[earlier].name) }
+    invariant every earlier in 0..at {
+      every prefix in @destinations[earlier].prefixes { prefixes.has(prefix) }
+    }
+
     if names.has(destination.name) { return :name(at) }
     names.add(destination.name)
-    for prefix in destination.prefixes {
+    for done, prefix in destination.prefixes {
+      invariant every earlier in 0..at {
+        every other in @destinations[earlier].prefixes { prefixes.has(other) }
+      }
+
+      invariant every i in 0..done { prefixes.has(destination.prefixes[i]) }
+      invariant every earlier in 0..at {
+        every i in 0..done {
+          not @destinations[earlier].prefixes.has(destination.prefixes[i])
+        }
+      }
+
       if prefixes.has(prefix) { return :prefix(at) }
       prefixes.add(prefix)
     }
