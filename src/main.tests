@@ -3,7 +3,9 @@ import tasks
 import server/access_test { Customer }
 import server/request_search
 import server/scenarios { checkpoint, wait }
-import ./scenes { Upload, add_partner, send_invoice, signed_in, with_server }
+import server/verbs { Verbs }
+import ./access
+import ./scenes { Upload, add_partner, send_invoice, signed_in, usual_settings, with_server }
 
 // This runs many times, each with a different fault inside `simulate`: a crash, a power loss, a
 // full disk, or a mail that's lost or held up.
@@ -81,4 +83,53 @@ test "each route keeps partners apart" with scenarios {
 test "no sequence of requests breaks a rule" (seed: request_search.Seed) with scenarios {
   set_time_limit(5m)
   request_search.run(with_server, seed, set_up_partner)
+}
+
+// A route with a bug: it revises an invoice for whoever asks.
+fn revise(caller: http.SignedIn<Text>, request: http.Request, partner: Str) -> http.Response {
+  database.write(request, caller, (saved, tx) => {
+    tx.skip_proof()
+    _ = saved.invoices.update((partner, "INV-1"), invoice => { invoice.revision += 1 })
+    http.empty(204)
+  })
+}
+
+fn serve_carelessly() {
+  with saved_state.Store = database.open(store_options) {
+    members.add_admin_from_env("ADMIN_NAME", "ADMIN_PASSWORD", database, role: accounts.admin_role)
+    mailer = Mailer.from_settings()
+    http.serve(
+      "127.0.0.1",
+      8090,
+      http.Config { staff_role: finance_role },
+      sign_in,
+      http.coded_errors,
+      router => {
+        add_routes(edit router, mailer)
+        router.with(
+          access.for_partners_and_finance,
+          group => group.write("POST /revise/:partner", revise),
+        )
+      },
+      store: database.upkeep(),
+    )
+  }
+}
+
+fn careless_main() -> u8 {
+  serve_carelessly() catch _ { return 1 }
+  0
+}
+
+test "a route that forgets to check can't let one partner change another's invoice" with scenarios {
+  scenarios.run(careless_main, settings: usual_settings(), () => {
+    finance = signed_in("admin")
+    (acme, bolt) = (add_partner(finance, "acme"), add_partner(finance, "bolt"))
+    _ = send_invoice(acme)
+
+    expect bolt.post("/revise/acme", "").status() == 500
+    expect finance.post("/revise/acme", "").status() == 500
+    expect acme.post("/revise/acme", "").status() == 204
+    expect acme.get("/partners/acme/invoices/INV-1").int_at("revision") == 2
+  })
 }

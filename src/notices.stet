@@ -68,6 +68,8 @@ fn look_up(state: State, partner: Str, number: Str) -> (Invoice, Text) {
 }
 
 fn mark_sent(edit state: State, edit tx: Tx, notice: Notice, _: ()) {
+  require tx.caller_id == ""  // It's a job.
+
   _ = state.invoices.update((notice.partner, notice.number), invoice => {
     if invoice.revision == notice.revision { invoice.notified_at = tx.now }
   })

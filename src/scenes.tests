@@ -4,18 +4,16 @@ import multipart
 import server/scenarios { Reply, TestClient, anonymous, as_user }
 import ./main
 
-pub fn with_server(scene: fn()) {
-  scenarios.run(
-    main.main,
-    settings: [
-      "ADMIN_NAME=admin",
-      "ADMIN_PASSWORD=admin password",
-      "MAIL_FROM=desk@example.com",
-      "SMTP={scenarios.mail_relay_address("smtp")}",
-    ],
-    scene,
-  )
+pub fn usual_settings() -> List<Text> {
+  [
+    "ADMIN_NAME=admin",
+    "ADMIN_PASSWORD=admin password",
+    "MAIL_FROM=desk@example.com",
+    "SMTP={scenarios.mail_relay_address("smtp")}",
+  ]
 }
+
+pub fn with_server(scene: fn()) { scenarios.run(main.main, settings: usual_settings(), scene) }
 
 pub fn signed_in(name: Str) -> TestClient {
   login = anonymous().post("/login", "name={name}&password={name}+password", :form)

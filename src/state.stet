@@ -2,6 +2,7 @@
 import error
 import smtp
 import time { YearMonth }
+import server/api_keys
 import server/attachments
 import server/saved_state { Tx }
 import server/store
@@ -100,6 +101,11 @@ pub fn State.save_invoice(
   invoice
 }
 
+// Whether the change is being made with one of the partner's keys.
+pub fn is_by_key_of(tx: Tx, partner: Str) -> Bool {
+  api_keys.list(tx.members, :team(partner)).any(key => tx.caller_id == "key:{key.id}")
+}
+
 // No saved agreement gives a charge or a call two prices.
 spec fn State.has_clear_prices(self) -> Bool {
   every key: (Text, YearMonth) {
@@ -171,5 +177,14 @@ pub State is saved_state.Stored {
       within_month,
       message: "You have too many invoices for that month.",
     )
+
+    // The job that sends a notice has no caller, and may only note when it went.
+    by_own_key = invoices.all_changes(before.invoices, ((partner, _), earlier, later) => {
+      if tx.caller_id != "" { return is_by_key_of(tx, partner) }
+      earlier is some(was) and later is some(now) and now.differs_only_in_notice(was)
+    })
+
+    kept_by_own_key = tx.keeps_rule("only a partner's own key changes its invoices", by_own_key)
+    proved require kept_by_own_key
   }
 }

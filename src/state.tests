@@ -2,12 +2,20 @@
 // would notice if a rule were weakened or removed.
 import ./rating { Tally }
 
-// Returns whether the rules let a caller who has `role` make this edit to `before`.
-fn is_allowed(before: State, role: Int, make_edit: fn(edit State)) -> Bool {
-  var after = copy before, tx = saved_state.fake_tx("someone", Moment.epoch(), role)
+// Returns the first rule that `who` breaks by making this edit to `before`.
+fn broken_rule(before: State, who: Str, role: Int, make_edit: fn(edit State)) -> Text? {
+  var after = copy before, tx = saved_state.fake_tx(who, Moment.epoch(), role)
   make_edit(edit after)
   saved_state.run_rules(before, after, edit tx)
-  tx.broken_rule is none
+  "{try tx.broken_rule}"
+}
+
+const own_key_rule = "only a partner's own key changes its invoices"
+
+// Returns whether the rules let a caller who has `role` make this edit, given the partner's key.
+// A fake Tx can't hold one, so that rule comes last, and main.tests tries it with real keys.
+fn is_allowed(before: State, role: Int, make_edit: fn(edit State)) -> Bool {
+  broken_rule(before, "someone", role, make_edit) is not some(rule) or rule == own_key_rule
 }
 
 test "only finance changes a partner" {
@@ -69,6 +77,24 @@ test "only the time of its notice changes within a revision" {
   expect not is_allowed(before, 0, state => {
     _ = state.invoices.update(key, invoice => { invoice.month = month_after(1) })
   })
+}
+
+test "without a key, neither finance nor a job can add or replace an invoice" {
+  var before = State {}
+  save_empty(edit before, "A")
+  (who, role) = each(("fay", finance_role), ("key:revoked", 0), ("", 0))
+  number = each("A", "B")
+  expect broken_rule(before, who, role, state => save_empty(edit state, number)) == own_key_rule
+}
+
+test "without a key, only a job notes that a notice was sent" {
+  var before = State {}
+  save_empty(edit before, "A")
+  for (who, expected) in [("", none), ("key:another", some(own_key_rule))] {
+    expect broken_rule(before, who, 0, state => {
+      _ = state.invoices.update(("acme", "A"), invoice => { invoice.notified_at = Moment.epoch() })
+    }) == expected
+  }
 }
 
 fn month_after(months: Int) -> YearMonth { january.plus_months(months) else panic("it's in range") }

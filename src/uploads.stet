@@ -16,7 +16,7 @@ import ./invoices
 import ./notices { Notice }
 import ./rating { Tally }
 import ./review { Charges, Review }
-import ./state { database, InvoiceNumber }
+import ./state { database, InvoiceNumber, is_by_key_of }
 import ./terms { Agreement }
 
 const large_forms = http.Options { stream_body: true, max_body: 2 << 30, time_limit: 2h, cpu: 2s }
@@ -92,6 +92,7 @@ fn save(
     () => unmatched.next(edit at) catch e { fail e.no_effect_error() },
     database,
     (state, tx, file) => {
+      if not is_by_key_of(tx, allowed.partner) { fail error.not_found() }
       if state.agreement_for(allowed.partner, bill.month) != agreement {
         fail error.conflict(
           "the agreement has just changed, so send the invoice again",
