@@ -25,4 +25,9 @@ pub fn read_call(line: [u8]) -> Call fails Unmatched {
   Call { number, seconds }
 }
 
+// The same without the reason, for claims.
+pub fn call_on(line: [u8]) -> Call? {
+  read_call(line) catch _ { return none }
+}
+
 fn read_seconds(cell: Str) -> CallSeconds? { CallSeconds.of(try cell.to_int()) }

@@ -1,6 +1,6 @@
 // Adds up an extract's calls by destination, a line at a time.
 import ./calls { CallSeconds, Unmatched }
-import ./terms { Agreement, DestinationName, Price, max_prefix_digits }
+import ./terms { Agreement, Destination, DestinationName, Price, max_prefix_digits }
 import ./variance { max_call_seconds, max_calls }
 
 pub type CallCount = Int where 0 <= it <= max_calls
@@ -16,26 +16,83 @@ pub data Traffic {
 // `traffic` has an item for each of the agreement's destinations, and `by_prefix` has their
 // positions.
 pub type Tally {
+  pub readonly agreement: ProofOnly<Agreement>,
   pub readonly traffic: List<Traffic>,
   pub readonly unmatched: CallCount = 0,
   pub readonly lines: CallCount = 0,
   by_prefix: Map<Text, Size>,
 }
   claim @traffic.sum(each => each.calls) + @unmatched == @lines
+  claim @traffic.size == @agreement.destinations.size
+    and every at, destination in @agreement.destinations {
+      @traffic[at].name == destination.name
+        and @traffic[at].price_per_minute == destination.price_per_minute
+    }
+  claim is_index_of(@by_prefix, @agreement.destinations)
+
+spec fn is_index_of(by_prefix: Map<Text, Size>, destinations: [Destination]) -> Bool {
+  has_all = every at, destination in destinations {
+    every prefix in destination.prefixes { by_prefix.get(prefix) is some(found) and found == at }
+  }
+
+  has_no_others = every prefix, at in by_prefix {
+    at < destinations.size and any own in destinations[at].prefixes { own == prefix }
+  }
+
+  has_all and has_no_others
+}
 
 pub fn Tally.new(agreement: Agreement) -> Tally {
-  claim result.lines == 0
-
-  var by_prefix = Map<Text, Size>()
-  for at, destination in agreement.destinations {
-    for prefix in destination.prefixes { by_prefix[prefix] = at }
-  }
+  claim result.lines == 0 and result.agreement == agreement
 
   traffic = agreement.destinations.map(destination => {
     Traffic { name: destination.name, price_per_minute: destination.price_per_minute }
   })
 
-  Tally { traffic, by_prefix }
+  Tally { agreement: proof_only(agreement), traffic, by_prefix: index(agreement.destinations) }
+}
+
+fn index(destinations: [Destination]) -> Map<Text, Size> {
+  claim is_index_of(result, destinations)
+
+  var by_prefix = Map<Text, Size>()
+  for at, destination in destinations {
+    invariant is_index_of(by_prefix, destinations[..at])
+
+    for done, prefix in destination.prefixes {
+      invariant every earlier in 0..at {
+        every other in destinations[earlier].prefixes {
+          by_prefix.get(other) is some(found) and found == earlier
+        }
+      }
+
+      invariant every i in 0..done {
+        by_prefix.get(destination.prefixes[i]) is some(found) and found == at
+      }
+
+      invariant every other, found in by_prefix {
+        found <= at and any own in destinations[found].prefixes { own == other }
+      }
+
+      if by_prefix.put(prefix, at) is not none { panic("a saved agreement repeats no prefix") }
+    }
+  }
+
+  by_prefix
+}
+
+// Whether the line is a call, and the destination at `at` has the longest prefix of its number.
+pub spec fn counts_toward(line: [u8], agreement: Agreement, at: Int) -> Bool {
+  calls.call_on(line) is some(call) and agreement.is_destination_of(at, call.number)
+}
+
+pub spec fn seconds_toward(line: [u8], agreement: Agreement, at: Int) -> Int {
+  if counts_toward(line, agreement, at) { calls.call_on(line)?.seconds else 0 } else { 0 }
+}
+
+// Whether the line is a call whose number begins with any of the agreement's prefixes.
+pub spec fn is_matched(line: [u8], agreement: Agreement) -> Bool {
+  calls.call_on(line) is some(call) and not agreement.has_no_prefix_over(0, call.number)
 }
 
 // Counts the line toward its destination, or else as unmatched, and then returns why.
@@ -44,6 +101,15 @@ pub fn Tally.add_line(edit self, line: [u8]) -> Unmatched? {
   claim @lines == old @lines + 1
   claim @traffic.size == (old @traffic).size
     and every at in 0..@traffic.size { @traffic[at].calls >= (old @traffic)[at].calls }
+  claim @agreement == old @agreement
+
+  // The call and its seconds go to the destination with the longest prefix, and to no other.
+  claim every at in 0..@traffic.size {
+    @traffic[at].calls == (old @traffic)[at].calls + Int(counts_toward(line, @agreement, at))
+      and @traffic[at].seconds == (old @traffic)[at].seconds + seconds_toward(line, @agreement, at)
+  }
+
+  claim (result is none) == is_matched(line, @agreement)
   claim if result is none {
     @unmatched == old @unmatched
   } else {
@@ -75,7 +141,15 @@ fn Tally.add_call(edit self, at: Size, seconds: CallSeconds) {
 
 // Returns the position of the destination that has the longest prefix of `number`.
 fn Tally.destination_of(self, number: Str) -> Size? {
+  claim (result is none) == @agreement.has_no_prefix_over(0, number)
+  claim if result is some(at) { @agreement.is_destination_of(at, number) }
+  claim every at in 0..@traffic.size {
+    if @agreement.is_destination_of(at, number) { result == at }
+  }
+
   for size in reverse 1..=min(number.size, max_prefix_digits) {
+    invariant @agreement.has_no_prefix_over(size, number)
+
     if @by_prefix.get(number[..size]) is some(at) { return at }
   }
 

@@ -55,6 +55,20 @@ pub spec fn Agreement.is_unambiguous(self) -> Bool {
   have_distinct_names(@destinations) and have_distinct_prefixes(@destinations)
 }
 
+// Whether no prefix of `number` in the agreement has more than `size` digits.
+pub spec fn Agreement.has_no_prefix_over(self, size: Int, number: [u8]) -> Bool {
+  every destination in @destinations {
+    every prefix in destination.prefixes { prefix.size <= size or not number.starts_with(prefix) }
+  }
+}
+
+// Whether the destination at `at` has the longest prefix of `number`.
+pub spec fn Agreement.is_destination_of(self, at: Int, number: [u8]) -> Bool {
+  0 <= at < @destinations.size and any prefix in @destinations[at].prefixes {
+    number.starts_with(prefix) and @has_no_prefix_over(prefix.size, number)
+  }
+}
+
 // Something that's in an agreement twice, so that a call or a charge could have two prices.
 // `at` is the position of the destination that repeats it.
 pub type Repeat = name(at: Int) | prefix(at: Int)
