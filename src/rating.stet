@@ -1,6 +1,6 @@
 // Adds up an extract's calls by destination, a line at a time.
 import ./calls { CallSeconds, Unmatched }
-import ./terms { Agreement, Destination, DestinationName, Price, max_prefix_digits }
+import ./terms { Agreement, Destination, DestinationName, Percent, Price, max_prefix_digits }
 import ./variance { max_call_seconds, max_calls }
 
 pub type CallCount = Int where 0 <= it <= max_calls
@@ -17,12 +17,14 @@ pub data Traffic {
 // positions.
 pub type Tally {
   pub readonly agreement: ProofOnly<Agreement>,
+  pub readonly threshold_percent: Percent,
   pub readonly traffic: List<Traffic>,
   pub readonly unmatched: CallCount = 0,
   pub readonly lines: CallCount = 0,
   by_prefix: Map<Text, Size>,
 }
   claim @traffic.sum(each => each.calls) + @unmatched == @lines
+  claim @threshold_percent == @agreement.threshold_percent
   claim @traffic.size == @agreement.destinations.size
     and every at, destination in @agreement.destinations {
       @traffic[at].name == destination.name
@@ -49,7 +51,12 @@ pub fn Tally.new(agreement: Agreement) -> Tally {
     Traffic { name: destination.name, price_per_minute: destination.price_per_minute }
   })
 
-  Tally { agreement: proof_only(agreement), traffic, by_prefix: index(agreement.destinations) }
+  Tally {
+    agreement: proof_only(agreement),
+    threshold_percent: agreement.threshold_percent,
+    traffic,
+    by_prefix: index(agreement.destinations),
+  }
 }
 
 fn index(destinations: [Destination]) -> Map<Text, Size> {

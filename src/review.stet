@@ -3,7 +3,7 @@ import json { Json }
 import server/store
 import ./rating { CallCount, Tally }
 import ./terms { DestinationName, Percent, max_destinations }
-import ./variance { Amount, Usage }
+import ./variance { Amount, Money, Usage }
 
 // One line of an invoice. If several name the same destination, they're added up.
 pub data Charge { destination: DestinationName, amount: Amount }
@@ -41,9 +41,59 @@ pub type Review {
 
 pub Review is store.Row
 
-pub fn Review.new(charges: Charges, tally: Tally, threshold_percent: Percent) -> Review {
+spec fn charged_for(destination: Str, charges: [Charge]) -> Money {
+  charges.filter(charge => charge.destination == destination).sum(charge => charge.amount)
+}
+
+// Whether the finding has its own destination's calls, seconds and price, or none of them if that
+// isn't in the agreement.
+spec fn Finding.has_own_usage(self, tally: Tally) -> Bool {
+  if @is_agreed {
+    any traffic in tally.traffic {
+      traffic.name == @destination
+        and traffic.calls == @calls
+        and traffic.seconds == @usage.seconds
+        and traffic.price_per_minute == @usage.price_per_minute
+    }
+  } else {
+    @calls == 0
+      and @usage.seconds == 0
+      and @usage.price_per_minute == 0
+      and every traffic in tally.traffic { traffic.name != @destination }
+  }
+}
+
+spec fn are_distinct(findings: [Finding]) -> Bool {
+  every later in 0..findings.size {
+    every earlier in 0..later { findings[earlier].destination != findings[later].destination }
+  }
+}
+
+spec fn includes(findings: [Finding], destination: Str) -> Bool {
+  any finding in findings { finding.destination == destination }
+}
+
+pub fn Review.new(charges: Charges, tally: Tally) -> Review {
+  claim result.threshold_percent == tally.agreement.threshold_percent
   claim every finding in result.findings {
-    variance.is_the_excess(finding.disputed, finding.invoiced, finding.usage, threshold_percent)
+    variance.is_the_excess(
+      finding.disputed, finding.invoiced, finding.usage, result.threshold_percent,
+    )
+  }
+
+  // Each destination that was called or charged for appears once, with its own calls and charges.
+  claim are_distinct(result.findings)
+  claim every traffic in tally.traffic {
+    traffic.calls == 0 or includes(result.findings, traffic.name)
+  }
+
+  claim every charge in charges {
+    charge.amount == 0 or includes(result.findings, charge.destination)
+  }
+
+  claim every finding in result.findings { finding.has_own_usage(tally) }
+  claim every finding in result.findings {
+    finding.invoiced == charged_for(finding.destination, charges)
   }
 
   claim result.disputed == result.findings.sum(finding => finding.disputed)
@@ -52,13 +102,8 @@ pub fn Review.new(charges: Charges, tally: Tally, threshold_percent: Percent) ->
   claim result.matched == result.findings.sum(finding => finding.calls)
   claim result.lines == tally.lines and result.unmatched == tally.unmatched
 
-  findings = match_up(charges, tally)
-    .filter(finding => finding.calls > 0 or finding.invoiced > 0)
-    .map(finding => {
-      disputed = variance.disputed(finding.invoiced, finding.usage, threshold_percent)
-      Finding { ..finding, disputed }
-    })
-
+  threshold_percent = tally.threshold_percent
+  findings = judge(match_up(charges, tally), threshold_percent)
   Review {
     threshold_percent,
     invoiced: findings.sum(finding => finding.invoiced),
@@ -70,10 +115,45 @@ pub fn Review.new(charges: Charges, tally: Tally, threshold_percent: Percent) ->
   }
 }
 
+// Works out each dispute, and leaves out the destinations that had no calls and no charge.
+fn judge(findings: [Finding], threshold_percent: Percent) -> List<Finding> {
+  claim result.sum(finding => finding.invoiced) == findings.sum(finding => finding.invoiced)
+  claim result.sum(finding => finding.calls) == findings.sum(finding => finding.calls)
+  claim result.sum(finding => finding.disputed) <= result.sum(finding => finding.invoiced)
+  claim every finding in result {
+    variance.is_the_excess(finding.disputed, finding.invoiced, finding.usage, threshold_percent)
+  }
+
+  claim every finding in result {
+    any given in findings { finding == Finding { ..given, disputed: finding.disputed } }
+  }
+
+  claim every given in findings {
+    (given.calls == 0 and given.invoiced == 0) or includes(result, given.destination)
+  }
+
+  claim if are_distinct(findings) { are_distinct(result) }
+
+  findings.filter(finding => finding.calls > 0 or finding.invoiced > 0).map(finding => {
+    disputed = variance.disputed(finding.invoiced, finding.usage, threshold_percent)
+    Finding { ..finding, disputed }
+  })
+}
+
 // Sets each destination's charges beside its calls. The agreement's destinations come first.
 fn match_up(charges: Charges, tally: Tally) -> List<Finding> {
   claim result.sum(finding => finding.invoiced) == charges.sum(charge => charge.amount)
   claim result.sum(finding => finding.calls) == tally.traffic.sum(traffic => traffic.calls)
+  claim are_distinct(result)
+  claim result.size >= tally.traffic.size and every at, traffic in tally.traffic {
+    result[at].destination == traffic.name and result[at].calls == traffic.calls
+  }
+
+  claim every charge in charges { includes(result, charge.destination) }
+  claim every finding in result { finding.has_own_usage(tally) }
+  claim every finding in result {
+    finding.invoiced == charged_for(finding.destination, charges)
+  }
 
   var findings = tally.traffic.map(traffic => {
     usage = Usage { seconds: traffic.seconds, price_per_minute: traffic.price_per_minute }
@@ -81,9 +161,26 @@ fn match_up(charges: Charges, tally: Tally) -> List<Finding> {
   })
 
   var positions = Map<Text, Size>()
-  for at, finding in findings { positions[finding.destination] = at }
+  for at, finding in findings {
+    invariant are_positions(positions, findings[..at])
 
-  for Charge { destination, amount } in charges {
+    if positions.put(finding.destination, at) is not none {
+      panic("a saved agreement repeats no name")
+    }
+  }
+
+  for done, Charge { destination, amount } in charges {
+    invariant are_positions(positions, findings)
+    invariant findings.size >= tally.traffic.size and every at, traffic in tally.traffic {
+      findings[at].destination == traffic.name and findings[at].calls == traffic.calls
+    }
+
+    invariant every i in 0..done { positions.has(charges[i].destination) }
+    invariant every finding in findings { finding.has_own_usage(tally) }
+    invariant every finding in findings {
+      finding.invoiced == charged_for(finding.destination, charges[..done])
+    }
+
     if positions.get(destination) is some(at) {
       findings[at].invoiced += amount
     } else {
@@ -94,4 +191,16 @@ fn match_up(charges: Charges, tally: Tally) -> List<Finding> {
   }
 
   findings
+}
+
+spec fn are_positions(positions: Map<Text, Size>, findings: [Finding]) -> Bool {
+  has_all = every at, finding in findings {
+    positions.get(finding.destination) is some(found) and found == at
+  }
+
+  has_no_others = every name, at in positions {
+    at < findings.size and findings[at].destination == name
+  }
+
+  has_all and has_no_others
 }

@@ -13,7 +13,7 @@ fn review_of(charged: [(Str, Amount)], lines: [Str]) -> Review {
   var tally = Tally.new(agreement)
   for line in lines { _ = tally.add_line(line) }
   charges = charged.map(((destination, amount)) => Charge { destination, amount })
-  Review.new(charges, tally, agreement.threshold_percent)
+  Review.new(charges, tally)
 }
 
 fn Review.outcome(self) -> Text {

@@ -46,7 +46,7 @@ fn save_empty(
   threshold: terms.Percent = 2,
 ) {
   tally = Tally.new(Agreement { threshold_percent: threshold, destinations: [] })
-  review = Review.new([], tally, threshold)
+  review = Review.new([], tally)
   _ = state.save_invoice("acme", number, month, review, attachments.fake_file(), Moment.epoch())
 }
 

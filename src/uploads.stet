@@ -69,7 +69,7 @@ fn receive(
       rows => unmatched.add(rows) catch e { fail e.no_effect_error() },
     )
 
-    reviewed = Review.new(bill.charges, tally, agreement.threshold_percent)
+    reviewed = Review.new(bill.charges, tally)
     save(caller, allowed, bill, agreement, reviewed, edit unmatched)
   })
 }
