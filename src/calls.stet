@@ -25,8 +25,12 @@ pub fn read_call(line: [u8]) -> Call fails Unmatched {
   Call { number, seconds }
 }
 
-// The same without the reason, for claims.
-pub fn call_on(line: [u8]) -> Call? {
+// The call that `read_call` finds, for claims. Their lists can be longer than any that code holds.
+pub spec fn call_on(line: [u8]) -> Call? {
+  if line.size <= Size.max_items() { try_read_call(line) } else { none }
+}
+
+fn try_read_call(line: [u8]) -> Call? {
   read_call(line) catch _ { return none }
 }
 

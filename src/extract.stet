@@ -1,42 +1,125 @@
-// Reads an extract as it arrives, so that memory doesn't grow with its size.
+// Reads an extract as it arrives, so that memory doesn't grow with its size. It finds the lines
+// itself, since streams.LineReader's claims don't say which lines it returns.
 import csv
 import error
-import streams
-import ./rating { Tally }
+import ./rating { Tally, is_matched }
+import ./terms { Agreement }
 import ./variance { max_calls }
 
-pub const max_line_bytes = 1 << 16
+pub const max_line_bytes = 1 << 16  // This includes the line's ending.
 const rows_per_write = 100
+
+// The lines that have ended, each without its LF or CR LF.
+spec fn ended_lines(parts: [[u8]]) -> [[u8]] {
+  parts.map(part => if part.ends_with("\r") { part[..part.size - 1] } else { part })
+}
+
+// An extract's lines. The last one needn't have an ending.
+pub spec fn lines_of(extract: [u8]) -> [[u8]] {
+  parts = extract.parts('\n')
+  last = parts[parts.size - 1]
+  ended_lines(parts[..parts.size - 1]) + if last.size == 0 { [] } else { [last] }
+}
+
+// All that the source has returned so far.
+pub spec fn received() -> [u8] {
+  next_chunk.calls.flat_map(call => if call.result is some(some(chunk)) { chunk } else { [] })
+}
 
 // Adds each line of `source` to the tally, and passes `add` a CSV sheet of the unmatched ones.
 pub fn rate(
-  edit tally: Tally,
+  agreement: Agreement,
   source: fn() -> List<u8>? fails error.Error,
   add: fn([u8]) fails error.Error,
-) {
-  var lines = streams.LineReader.new_fail_fast(max_line_bytes)
+) -> Tally {
+  claim if succeeds { last next_chunk returned none }
+  claim if succeeds {
+    result.agreement == agreement and result.counts(lines_of(received()))
+  }
+
+  var tally = Tally.new(agreement)
   var sheet = csv.Writer.for_people(',', [:general, :words, :words])
   add("\u{feff}")  // Without this mark, Excel doesn't read the sheet as UTF-8.
   sheet.write_row(["line", "reason", "record"])
 
-  while next_line(edit lines, source) {
-    if tally.lines == max_calls {
-      fail error.new(413, "the extract has over {max_calls} lines")
+  var line = List<u8>()  // The part of a line that has arrived.
+  spec var ended: [[u8]] = []
+  spec var so_far: [u8] = []
+  while next_chunk(source) is some(chunk) {
+    invariant received() == so_far
+    invariant tally.agreement == agreement and tally.counts(ended_lines(ended))
+    invariant not line.has('\n') and so_far.parts('\n') == ended + [line]
+
+    proof parts_continue(so_far, chunk, ended, line)
+    spec so_far = so_far + chunk
+    var rest = chunk[..]
+    while rest.cut('\n') is (end, some(after)) {
+      invariant tally.agreement == agreement and tally.counts(ended_lines(ended))
+      invariant not line.has('\n') and so_far.parts('\n') == ended + (line + rest).parts('\n')
+
+      proof parts_join(line + end, '\n', after)
+      line.extend(end)
+      check_size(line.size + 1, tally)
+      rate_line(edit tally, line.strip_suffix("\r") else line, edit sheet, add)
+      spec ended = ended + [line]
+      line.clear()
+      rest = after
     }
 
-    reason = tally.add_line(lines.line()) else continue
-    sheet.write_row(["{lines.number}", reason.name, lines.line().utf8_lossy()])
-    if tally.unmatched % rows_per_write == 0 { add(sheet.take_text()) }
+    line.extend(rest)
+    check_size(line.size, tally)
   }
 
+  if not line.is_empty() { rate_line(edit tally, line, edit sheet, add) }
   add(sheet.take_text())
+  tally
 }
 
-fn next_line(edit lines: streams.LineReader, source: fn() -> List<u8>? fails error.Error) -> Bool {
-  lines.next(source) catch streams.LineTooLong(long) {
-    fail error.with_field(
-      error.bad_request("line {long.number} is over {max_line_bytes} bytes"),
-      "extract",
-    )
+// Claims can name this function's calls, and not those of `source`.
+fn next_chunk(source: fn() -> List<u8>? fails error.Error) -> List<u8>? { source() }
+
+fn check_size(line_bytes: Int, tally: Tally) {
+  if line_bytes <= max_line_bytes { return }
+  too_long = error.bad_request("line {tally.lines + 1} is over {max_line_bytes} bytes")
+  fail error.with_field(too_long, "extract")
+}
+
+fn rate_line(
+  edit tally: Tally,
+  line: [u8],
+  edit sheet: csv.Writer,
+  add: fn([u8]) fails error.Error,
+) {
+  claim tally.agreement == old tally.agreement
+  claim every earlier: List<List<u8>> {
+    if succeeds and (old tally).counts(earlier) { tally.counts(earlier + [line]) }
+  }
+
+  if tally.lines == max_calls {
+    fail error.new(413, "the extract has over {max_calls} lines")
+  }
+
+  reason = tally.add_line(line) else return
+  sheet.write_row(["{tally.lines}", reason.name, line.utf8_lossy()])
+  if tally.unmatched % rows_per_write == 0 { add(sheet.take_text()) }
+}
+
+// More bytes continue the last part, and leave the others as they were.
+proof fn parts_continue(bytes: [u8], more: [u8], ended: [[u8]], last: [u8]) {
+  require bytes.parts('\n') == ended + [last]
+  claim (bytes + more).parts('\n') == ended + (last + more).parts('\n')
+
+  if bytes.find_where(byte => byte == '\n') is some(at) {
+    (first, after) = (bytes[..at], bytes[at + 1..])
+    prove bytes == first + ['\n'] + after
+    parts_join(first, '\n', after)
+    prove after.parts('\n').size >= 1
+    prove ended.size >= 1 and ended == [first] + ended[1..]
+    prove after.parts('\n') == ended[1..] + [last]
+    parts_continue(after, more, ended[1..], last)
+    prove bytes + more == first + ['\n'] + (after + more)
+    parts_join(first, '\n', after + more)
+  } else {
+    parts_one(bytes, '\n')
   }
 }

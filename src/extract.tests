@@ -1,3 +1,4 @@
+import streams
 import ./terms { Agreement, Destination }
 
 const agreement = Agreement {
@@ -7,9 +8,9 @@ const agreement = Agreement {
 
 // Returns the tally, and the rows of the sheet after its header.
 fn rate_in_chunks(text: Str, chunk_size: Int) -> (Tally, List<List<Text>>) {
-  var tally = Tally.new(agreement), written = List<u8>(), at = 0
-  rate(
-    edit tally,
+  var written = List<u8>(), at = 0
+  tally = rate(
+    agreement,
     () => {
       if at == text.size { return none }
       chunk = copy text.bytes[at..min(at + chunk_size, text.size)]
@@ -62,4 +63,45 @@ test "each line is matched or listed, wherever the chunks end" (
   expect rows.map(row => copy row[0]) == unmatched
   expect tally.lines == lines.size and tally.unmatched == unmatched.size
   expect tally.traffic[0].seconds == 60 * (lines.size - unmatched.size)
+}
+
+table Piece | text: Str {
+  letter    | "x"
+  cr        | "\r"
+  lf        | "\n"
+}
+
+// None of these lines is a call, so the sheet shows them all.
+test "the lines are those that std's reader finds" (pieces: List<Piece>, chunk_size: ChunkSize) {
+  text = pieces.map(piece => piece.text).join("")
+  var reader = streams.LineReader.new(max_line_bytes), at: Size = 0, expected = List<Text>()
+  while reader.next(() => streams.next_from(text, edit at)) {
+    expected.push(reader.line().utf8_lossy())
+  }
+
+  (_, rows) = rate_in_chunks(text, chunk_size)
+  expect rows.map(row => row[2].replace("'", "")) == expected
+}
+
+test "a line may have 64 KiB, including its ending" {
+  (ending, chunk_size) = (each("", "\n", "\r\n"), each(1_000, 100_000))
+  longest = "44,1,".pad_end(65_536 - ending.size, 'x')
+  expect rate_in_chunks("44,2\n{longest}{ending}", chunk_size).0.traffic[0].seconds == 3
+  expect rate_in_chunks("44,2\n{longest}x{ending}", chunk_size) fails error.Error {
+    status: 400,
+    ..,
+  }
+}
+
+test "a line that never ends is refused as soon as it's too long" {
+  var chunks = 0
+  expect rate(
+    agreement,
+    () => {
+      chunks += 1
+      List.filled(1_024, u8('x'))
+    },
+    _ => {},
+  ) fails error.Error { status: 400, .. }
+  expect chunks == 65
 }

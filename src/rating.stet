@@ -32,6 +32,16 @@ pub type Tally {
     }
   claim is_index_of(@by_prefix, @agreement.destinations)
 
+// Whether the tally's numbers are those of `lines`.
+pub spec fn Tally.counts(self, lines: [[u8]]) -> Bool {
+  @lines == lines.size
+    and @unmatched == lines.count(line => not is_matched(line, @agreement))
+    and every at, traffic in @traffic {
+      traffic.calls == lines.count(line => counts_toward(line, @agreement, at))
+        and traffic.seconds == lines.sum(line => seconds_toward(line, @agreement, at))
+    }
+}
+
 spec fn is_index_of(by_prefix: Map<Text, Size>, destinations: [Destination]) -> Bool {
   has_all = every at, destination in destinations {
     every prefix in destination.prefixes { by_prefix.get(prefix) is some(found) and found == at }
@@ -45,7 +55,7 @@ spec fn is_index_of(by_prefix: Map<Text, Size>, destinations: [Destination]) -> 
 }
 
 pub fn Tally.new(agreement: Agreement) -> Tally {
-  claim result.lines == 0 and result.agreement == agreement
+  claim result.lines == 0 and result.agreement == agreement and result.counts([])
 
   traffic = agreement.destinations.map(destination => {
     Traffic { name: destination.name, price_per_minute: destination.price_per_minute }

@@ -14,7 +14,6 @@ import ./access { Allowed }
 import ./extract
 import ./invoices
 import ./notices { Notice }
-import ./rating { Tally }
 import ./review { Charges, Review }
 import ./state { database, InvoiceNumber, is_by_key_of }
 import ./terms { Agreement }
@@ -59,9 +58,8 @@ fn receive(
 
   // Every line may be unmatched, so a long list of them waits on disk until it's saved.
   file_changes.spool_with(database.upload_folder().path, held: 1 << 20, unmatched => {
-    var tally = Tally.new(agreement)
-    extract.rate(
-      edit tally,
+    tally = extract.rate(
+      agreement,
       () => {
         _ = tasks.yield_now()  // If the request has been canceled, the read fails.
         form.next_chunk(() => out.next_chunk(request))
