@@ -37,6 +37,14 @@ pub fn rate(
     result.agreement == agreement and result.counts(lines_of(received()))
   }
 
+  // The sheet has its header and a row for each unmatched line, and all of it is passed on.
+  claim if succeeds { csv.Writer.write_row.calls.size == 1 + result.unmatched }
+  claim if succeeds {
+    after csv.Writer.write_row(_, _) returned _ { flush returned _ }
+  }
+
+  claim if succeeds { flush never failed }
+
   var tally = Tally.new(agreement)
   var sheet = csv.Writer.for_people(',', [:general, :words, :words])
   add("\u{feff}")  // Without this mark, Excel doesn't read the sheet as UTF-8.
@@ -47,6 +55,7 @@ pub fn rate(
   spec var so_far: [u8] = []
   while next_chunk(source) is some(chunk) {
     invariant received() == so_far
+    invariant csv.Writer.write_row.calls.size == 1 + tally.unmatched and flush never failed
     invariant tally.agreement == agreement and tally.counts(ended_lines(ended))
     invariant not line.has('\n') and so_far.parts('\n') == ended + [line]
 
@@ -54,6 +63,7 @@ pub fn rate(
     spec so_far = so_far + chunk
     var rest = chunk[..]
     while rest.cut('\n') is (end, some(after)) {
+      invariant csv.Writer.write_row.calls.size == 1 + tally.unmatched and flush never failed
       invariant tally.agreement == agreement and tally.counts(ended_lines(ended))
       invariant not line.has('\n') and so_far.parts('\n') == ended + (line + rest).parts('\n')
 
@@ -70,8 +80,12 @@ pub fn rate(
     check_size(line.size, tally)
   }
 
+  prove received() == so_far
+  prove lines_of(so_far)
+    == if line.is_empty() { ended_lines(ended) } else { ended_lines(ended) + [line] }
   if not line.is_empty() { rate_line(edit tally, line, edit sheet, add) }
-  add(sheet.take_text())
+  prove tally.counts(lines_of(so_far))
+  flush(edit sheet, add)
   tally
 }
 
@@ -95,14 +109,31 @@ fn rate_line(
     if succeeds and (old tally).counts(earlier) { tally.counts(earlier + [line]) }
   }
 
+  // A line is listed just when it's unmatched, under its own number and with its own text.
+  claim if succeeds {
+    csv.Writer.write_row.calls.size == Int(not is_matched(line, tally.agreement))
+  }
+
+  claim if succeeds {
+    csv.Writer.write_row.calls.size == tally.unmatched - old tally.unmatched
+  }
+
+  claim before csv.Writer.write_row(_, cells) {
+    cells.size == 3 and cells[0] == "{old tally.lines + 1}" and cells[2] == line.utf8_lossy()
+  }
+
+  claim if succeeds { flush never failed }
+
   if tally.lines == max_calls {
     fail error.new(413, "the extract has over {max_calls} lines")
   }
 
   reason = tally.add_line(line) else return
   sheet.write_row(["{tally.lines}", reason.name, line.utf8_lossy()])
-  if tally.unmatched % rows_per_write == 0 { add(sheet.take_text()) }
+  if tally.unmatched % rows_per_write == 0 { flush(edit sheet, add) }
 }
+
+fn flush(edit sheet: csv.Writer, add: fn([u8]) fails error.Error) { add(sheet.take_text()) }
 
 // More bytes continue the last part, and leave the others as they were.
 proof fn parts_continue(bytes: [u8], more: [u8], ended: [[u8]], last: [u8]) {

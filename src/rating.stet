@@ -34,6 +34,8 @@ pub type Tally {
 
 // Whether the tally's numbers are those of `lines`.
 pub spec fn Tally.counts(self, lines: [[u8]]) -> Bool {
+  opaque
+
   @lines == lines.size
     and @unmatched == lines.count(line => not is_matched(line, @agreement))
     and every at, traffic in @traffic {
