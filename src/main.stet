@@ -19,6 +19,9 @@ import ./partners
 import ./state { database, finance_role }
 import ./uploads
 
+// Every review is saved along with the job that mails it.
+claim never uses state.State.save_invoice except [uploads.record]
+
 // The files are each partner's lists of unmatched lines.
 const store_options = saved_state.Options {
   files: attachments.Options { max_bytes_per_owner: 16 << 30 },

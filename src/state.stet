@@ -74,9 +74,34 @@ pub fn State.require_partner(self, partner: Str) {
   if not @partners.has(partner) { fail error.not_found() }
 }
 
-// Returns the latest agreement that begins in `month` or before it.
+// Whether this is the partner's latest agreement that begins in `month` or before it.
+pub spec fn State.is_in_force(self, agreement: Agreement, partner: Str, month: YearMonth) -> Bool {
+  any first: YearMonth {
+    first <= month and @agreements.row((partner, first)) == agreement and every later: YearMonth {
+      not (first < later <= month) or @agreements.row((partner, later)) is none
+    }
+  }
+}
+
 pub fn State.agreement_for(self, partner: Str, month: YearMonth) -> Agreement? {
-  @agreements.all().under(partner).through((partner, month)).reversed().limit(1).values().first()
+  claim if result is some(agreement) { @is_in_force(agreement, partner, month) }
+  claim if result is none {
+    every first: YearMonth { first > month or @agreements.row((partner, first)) is none }
+  }
+
+  keys = @agreements.all().under(partner).keys()
+  prove every own in keys { own.0 == partner and @agreements.row(own) is not none }
+  prove every first: YearMonth {
+    @agreements.row((partner, first)) is none or keys.has((partner, first))
+  }
+
+  key = try keys.filter(((_, first)) => first <= month).max_by(((_, first)) => first)
+  prove key.0 == partner and key.1 <= month and @agreements.row(key) is not none
+  prove every later: YearMonth {
+    not (key.1 < later <= month) or @agreements.row((partner, later)) is none
+  }
+
+  @agreements.get(key)
 }
 
 // Saves the review in place of any that the invoice already has.

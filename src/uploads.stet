@@ -8,6 +8,7 @@ import tasks
 import time { YearMonth }
 import server/attachments
 import server/http { Request, Response, SignedIn }
+import server/saved_state { Tx }
 import server/slots
 import server/verbs { Verbs }
 import ./access { Allowed }
@@ -15,7 +16,7 @@ import ./extract
 import ./invoices
 import ./notices { Notice }
 import ./review { Charges, Review }
-import ./state { database, InvoiceNumber, is_by_key_of }
+import ./state { database, Invoice, InvoiceNumber, State, is_by_key_of }
 import ./terms { Agreement }
 
 const large_forms = http.Options { stream_body: true, max_body: 2 << 30, time_limit: 2h, cpu: 2s }
@@ -47,6 +48,18 @@ fn receive(
   request: Request,
   edit out: http.Stream,
 ) -> Response {
+  // What's saved is the review of this bill's charges and this extract, under this agreement.
+  claim before save(_, _, saved_bill, used, reviewed, _) {
+    last read_bill returned sent
+      and sent == saved_bill
+      and last extract.rate returned rated
+      and rated.agreement == used
+      and last Review.new(charges, compared) returned made
+      and charges == sent.charges
+      and identical(compared, rated)
+      and made == reviewed
+  }
+
   var form = multipart.form(request.header("content-type"), max_files: 1)
   form.max_total_field_bytes = max_field_bytes
   file = form.next_file(() => out.next_chunk(request))
@@ -91,26 +104,55 @@ fn save(
     database,
     (state, tx, file) => {
       if not is_by_key_of(tx, allowed.partner) { fail error.not_found() }
-      if state.agreement_for(allowed.partner, bill.month) != agreement {
-        fail error.conflict(
-          "the agreement has just changed, so send the invoice again",
-          code: "agreement_changed",
-        )
-      }
-
-      invoice = state.save_invoice(allowed.partner, bill.number, bill.month, reviewed, file, tx.now)
-      notices.queue(edit tx, Notice {
-        partner: allowed.partner,
-        number: bill.number,
-        revision: invoice.revision,
-      })
-
+      invoice = record(edit state, edit tx, allowed.partner, bill, agreement, reviewed, file)
       http.json_of(
         if invoice.revision == 1 { 201 } else { 200 },
         invoices.view(bill.number, invoice),
       )
     },
   )
+}
+
+// Saves the review and the job that mails it, unless its agreement has changed.
+fn record(
+  edit state: State,
+  edit tx: Tx,
+  partner: Str,
+  bill: Bill,
+  agreement: Agreement,
+  reviewed: Review,
+  file: attachments.File,
+) -> Invoice {
+  claim succeeds == ((old state).agreement_for(partner, bill.month) == agreement)
+  claim if succeeds { (old state).is_in_force(agreement, partner, bill.month) }
+  claim if succeeds {
+    state.invoices.row((partner, bill.number)) == result
+      and result.review == reviewed
+      and result.month == bill.month
+      and result.unmatched_lines == file
+  }
+
+  claim if succeeds {
+    any notices.queue(_, notice) returned _ {
+      notice == Notice { partner, number: bill.number, revision: result.revision }
+    }
+  }
+
+  if state.agreement_for(partner, bill.month) != agreement {
+    fail error.conflict(
+      "the agreement has just changed, so send the invoice again",
+      code: "agreement_changed",
+    )
+  }
+
+  invoice = state.save_invoice(partner, bill.number, bill.month, reviewed, file, tx.now)
+  notices.queue(edit tx, Notice {
+    partner: partner,
+    number: bill.number,
+    revision: invoice.revision,
+  })
+
+  invoice
 }
 
 // The form's text fields. They come before the extract, whose prices depend on the month.
