@@ -91,7 +91,7 @@ fn body(number: Str, invoice: Invoice) -> Text {
     paragraphs.push(
       "We dispute {review.disputed} of the {review.invoiced} invoiced. That is the part of these charges that is more than {review.threshold_percent}% over the expected amount:"
     )
-    paragraphs.push(review.findings.filter(each => each.is_disputed()).map(describe).join("\n"))
+    paragraphs.push(review.disputes().map(describe).join("\n"))
   } else {
     paragraphs.push("We accept all of the {review.invoiced} invoiced.")
   }

@@ -24,8 +24,6 @@ pub data Finding {
   disputed: Amount = 0,
 }
 
-pub fn Finding.is_disputed(self) -> Bool { @disputed > 0 }
-
 // `findings` has each destination that was called or charged for. The totals are of those.
 pub type Review {
   pub readonly threshold_percent: Percent,
@@ -37,9 +35,19 @@ pub type Review {
   pub readonly unmatched: CallCount,
 }
   claim @disputed <= @invoiced
+  claim @disputed == @findings.sum(finding => finding.disputed)
   claim @matched + @unmatched == @lines
 
 pub Review is store.Row
+
+// The findings that the month's sheet and the mail both list.
+pub fn Review.disputes(self) -> List<Finding> {
+  claim every finding in result { finding.disputed > 0 and @findings.has(finding) }
+  claim every finding in @findings { finding.disputed == 0 or result.has(finding) }
+  claim result.sum(finding => finding.disputed) == @disputed
+
+  @findings.filter(finding => finding.disputed > 0)
+}
 
 spec fn charged_for(destination: Str, charges: [Charge]) -> Money {
   charges.filter(charge => charge.destination == destination).sum(charge => charge.amount)
@@ -96,7 +104,6 @@ pub fn Review.new(charges: Charges, tally: Tally) -> Review {
     finding.invoiced == charged_for(finding.destination, charges)
   }
 
-  claim result.disputed == result.findings.sum(finding => finding.disputed)
   claim result.invoiced == result.findings.sum(finding => finding.invoiced)
   claim result.invoiced == charges.sum(charge => charge.amount)
   claim result.matched == result.findings.sum(finding => finding.calls)

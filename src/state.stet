@@ -48,10 +48,14 @@ fn Invoice.differs_only_in_notice(self, other: Invoice) -> Bool {
   self == Invoice { ..other, notified_at: @notified_at }
 }
 
-pub data InvoiceIndexes { month_and_partner: store.Index<(YearMonth, Text)> }
+pub data InvoiceIndexes {
+  month: store.Index<YearMonth>,
+  month_and_partner: store.Index<(YearMonth, Text)>,
+}
 
 pub InvoiceIndexes is store.Indexes<(Text, Text), Invoice> {
   fn add_keys(edit self, key: (Text, Text), invoice: Invoice) {
+    @month.add(invoice.month)
     @month_and_partner.add((invoice.month, key.0))
   }
 }
@@ -102,6 +106,20 @@ pub fn State.agreement_for(self, partner: Str, month: YearMonth) -> Agreement? {
   }
 
   @agreements.get(key)
+}
+
+// Returns the keys of the month's invoices, by partner and then by number.
+pub fn State.invoices_in(self, month: YearMonth) -> List<(Text, Text)> {
+  claim every key in result { @invoices.row(key)?.month == month }
+  claim every key: (Text, Text) {
+    if @invoices.row(key)?.month == month { result.has(key) }
+  }
+
+  claim every later in 0..result.size {
+    every earlier in 0..later { result[earlier] != result[later] }
+  }
+
+  @invoices.all_with_key(it => it.month, month).keys()
 }
 
 // Saves the review in place of any that the invoice already has.
