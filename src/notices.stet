@@ -6,7 +6,7 @@ import server/http
 import server/jobs
 import server/mail
 import server/saved_state { Tx }
-import ./review { Finding }
+import ./review { Finding, Review }
 import ./state { database, Invoice, State }
 
 pub data Notice { partner: Text, number: Text, revision: Int }
@@ -45,6 +45,27 @@ pub fn send_in_background(edit router: http.Router<Text>, mailer: Mailer) {
 }
 
 fn Mailer.send(self, job: jobs.Job<Notice>) {
+  // The mail is about the saved revision that the notice names, and only goes to its partner.
+  claim before mail.try_send_smtp(_, _, sent) {
+    last look_up(_, whose, which) returned (saved, saved_address)
+      and whose == job.value.partner
+      and which == job.value.number
+      and saved.revision == job.value.revision
+      and sent.subject == subject(which, saved)
+      and sent.text == body(which, saved)
+      and sent.to.size == 1
+      and sent.cc.is_empty()
+      and sent.bcc.is_empty()
+      and smtp.Address.parse(saved_address) == sent.to[0].address
+  }
+
+  // The job only ends without a mail if that revision has been replaced.
+  claim if succeeds {
+    last look_up returned (saved, _)
+      and (saved.revision != job.value.revision
+        or (mail.try_send_smtp called and jobs.require_sent returned _))
+  }
+
   Notice { partner, number, revision } = job.value
   (invoice, recipient) = look_up(database.state(), partner, number)
   if invoice.revision != revision { return }  // The later upload has a notice of its own.
@@ -62,6 +83,9 @@ fn Mailer.send(self, job: jobs.Job<Notice>) {
 
 // Returns the invoice, and its partner's address as it is now.
 fn look_up(state: State, partner: Str, number: Str) -> (Invoice, Text) {
+  claim state.invoices.row((partner, number)) == result.0
+  claim state.partners.row(partner)?.email == result.1
+
   invoice = state.invoices.get((partner, number)) else panic("an invoice is never removed")
   recipient = state.partners.get(partner) else panic("a partner is never removed")
   (invoice, recipient.email)
@@ -81,6 +105,9 @@ fn subject(number: Str, invoice: Invoice) -> Text {
 }
 
 fn body(number: Str, invoice: Invoice) -> Text {
+  claim if invoice.review.disputed > 0 { result.contains(list_disputes(invoice.review)) }
+  claim before describe(finding) { invoice.review.disputes().has(finding) }
+
   review = invoice.review
   var paragraphs: List<Text> = ["We have reviewed your invoice {number} for {invoice.month}."]
   if invoice.revision > 1 {
@@ -91,7 +118,7 @@ fn body(number: Str, invoice: Invoice) -> Text {
     paragraphs.push(
       "We dispute {review.disputed} of the {review.invoiced} invoiced. That is the part of these charges that is more than {review.threshold_percent}% over the expected amount:"
     )
-    paragraphs.push(review.disputes().map(describe).join("\n"))
+    paragraphs.push(list_disputes(review))
   } else {
     paragraphs.push("We accept all of the {review.invoiced} invoiced.")
   }
@@ -102,7 +129,15 @@ fn body(number: Str, invoice: Invoice) -> Text {
   paragraphs.join("\n\n") + "\n"
 }
 
+fn list_disputes(review: Review) -> Text {
+  claim every finding in review.disputes() { result.contains(describe(finding)) }
+
+  review.disputes().map(describe).join("\n")
+}
+
 fn describe(finding: Finding) -> Text {
+  claim result.starts_with("- {finding.destination}: {finding.disputed} disputed")
+
   expected = if finding.is_agreed {
     "expected {finding.usage.expected()}"
   } else {
