@@ -7,9 +7,9 @@ import server/attachments
 import server/http { Request, SignedIn, WithSlashes }
 import server/sheets
 import server/verbs { Verbs }
-import ./access
+import ./access { Allowed }
 import ./review { Finding }
-import ./state { database, Invoice }
+import ./state { database, Invoice, State }
 import ./terms { Percent, Price }
 import ./variance { Amount, Expected }
 
@@ -98,12 +98,52 @@ data InvoiceList is Json { invoices: List<Summary>, next: Text? }
 
 fn list(caller: SignedIn<Text>, request: Request, partner: Str, wanted: Wanted) -> InvoiceList {
   allowed = access.allow(caller, partner)
-  database.read(request, state => {
-    rows = state.invoices.all().under(allowed.partner)
-    page =
-      rows.page(wanted.from, wanted.limit, ((_, number), invoice) => summarize(number, invoice))
-    InvoiceList { invoices: page.items, next: page.next }
-  })
+  database.read(request, state => page_of(state, allowed, wanted))
+}
+
+fn page_of(state: State, allowed: Allowed, wanted: Wanted) -> InvoiceList {
+  // It only has the partner's own invoices.
+  claim every summary in result.invoices {
+    state.invoices.row((allowed.partner, summary.number)) is some(own)
+      and summary == summarize(summary.number, own)
+  }
+
+  rows = state.invoices.all().under(allowed.partner)
+  page = rows.page(wanted.from, wanted.limit, ((_, number), invoice) => summarize(number, invoice))
+  InvoiceList { invoices: page.items, next: page.next }
+}
+
+fn find(state: State, allowed: Allowed, number: Str) -> Invoice {
+  error.found(state.invoices.get((allowed.partner, number)))
+}
+
+type Found = found(Invoice) | refused(error.Error)
+
+fn try_find(state: State, allowed: Allowed, number: Str) -> Found {
+  :found(find(state, allowed, number) catch refusal { return :refused(refusal) })
+}
+
+// Adding, replacing or removing another partner's invoice makes no difference to what's found, or
+// to the refusal. Nothing calls this, but it's proved.
+pub fn others_invoices_are_hidden(
+  edit state: State,
+  allowed: Allowed,
+  number: Str,
+  other_key: (Text, Text),
+  other_invoice: Invoice?,
+) -> ProofOnly<Bool> fails nothing {
+  claim result
+
+  if other_key.0 == allowed.partner { return proof_only(true) }
+  before = try_find(state, allowed, number)
+  if other_invoice is some(invoice) {
+    state.invoices.put(other_key, invoice)
+  } else {
+    state.invoices.remove(other_key)
+  }
+
+  after = try_find(state, allowed, number)
+  proof_only(identical(before, after))
 }
 
 fn show(
@@ -113,9 +153,7 @@ fn show(
   number: WithSlashes,
 ) -> InvoiceView {
   allowed = access.allow(caller, partner)
-  database.read(request, state => {
-    view(number.text, error.found(state.invoices.get((allowed.partner, number.text))))
-  })
+  database.read(request, state => view(number.text, find(state, allowed, number.text)))
 }
 
 fn send_unmatched(
@@ -126,7 +164,7 @@ fn send_unmatched(
   number: WithSlashes,
 ) {
   allowed = access.allow(caller, partner)
-  file = error.found(database.state().invoices.get((allowed.partner, number.text))).unmatched_lines
+  file = find(database.state(), allowed, number.text).unmatched_lines
   attachments.send(
     request,
     database.upload_folder(),

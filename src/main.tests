@@ -3,9 +3,13 @@ import tasks
 import server/access_test { Customer }
 import server/request_search
 import server/scenarios { checkpoint, wait }
+import server/two_worlds
 import server/verbs { Verbs }
 import ./access
-import ./scenes { Upload, add_partner, send_invoice, signed_in, usual_settings, with_server }
+import ./scenes {
+  Upload, add_partner, details_of, send_form, send_invoice, signed_in, usual_agreement,
+  usual_settings, with_server,
+}
 
 // This runs many times, each with a different fault inside `simulate`: a crash, a power loss, a
 // full disk, or a mail that's lost or held up.
@@ -78,6 +82,50 @@ fn set_up_partner(name: Str) -> Customer {
 test "each route keeps partners apart" with scenarios {
   set_time_limit(5m)
   access_test.run(with_server, set_up_partner)
+}
+
+test "a partner can't tell that another has sent an invoice" with scenarios {
+  set_time_limit(5m)
+  two_worlds.run(with_server, worlds => {
+    finance = signed_in("admin")
+    (acme, bolt) = (add_partner(finance, "acme"), add_partner(finance, "bolt"))
+    _ = send_invoice(acme, Upload { number: "INV-0" })
+    _ = worlds.secretly(owner: bolt, outsiders: [acme, scenarios.anonymous()], () => {
+      _ = send_invoice(bolt, Upload { number: "INV-2" })
+      send_invoice(bolt)
+    })
+
+    // The number is free for acme to use, and its list ends with its own last invoice.
+    _ = send_invoice(acme)
+    _ = acme.get("/partners/acme/invoices/INV-2")
+    _ = acme.get("/partners/acme/invoices/INV-2/unmatched.csv")
+    _ = acme.get("/partners/acme/invoices?limit=2")
+
+    key = finance.get("/partners/bolt/keys").text_at("keys.0.id")
+    admin = finance.get("/staff").text_at("staff.0.id")
+    for path in [
+      "/partners/bolt/agreements/2027-01",
+      "/partners/bolt/keys/{key}",
+      "/staff/{admin}",
+    ] {
+      for outsider in [acme, scenarios.anonymous()] { _ = outsider.delete(path) }
+    }
+  })
+}
+
+test "a partner can't tell whom else we deal with" with scenarios {
+  set_time_limit(5m)
+  two_worlds.run(with_server, worlds => {
+    finance = signed_in("admin")
+    acme = add_partner(finance, "acme")
+    _ = worlds.secretly(owner: finance, outsiders: [acme, scenarios.anonymous()], () => {
+      _ = finance.put("/partners/bolt", details_of("bolt"))
+      finance.put("/partners/bolt/agreements/2027-01", usual_agreement)
+    })
+
+    _ = acme.get("/partners/bolt/invoices")
+    _ = send_form(acme, "bolt", Upload {}.parts())
+  })
 }
 
 test "no sequence of requests breaks a rule" (seed: request_search.Seed) with scenarios {
