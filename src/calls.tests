@@ -40,3 +40,18 @@ test "any bytes give a call or a reason, and never a panic" (line: List<u8>) {
   number = read_call(line).number catch _ { "" }
   expect line.contains(number)
 }
+
+type Digit = Int where 0 <= it <= 9
+
+test "a call's number and seconds are read as they were written" (
+  first: Digit,
+  rest: List<Digit>,
+  seconds: CallSeconds,
+) {
+  number = "{first}" + rest.map(digit => "{digit}").join("")
+  expect read_call("{number},{seconds}") == Call { number, seconds }
+}
+
+test "a call may last from no time to a week" {
+  expect read_call("44,0").seconds == 0 and read_call("44,604800").seconds == 604_800
+}

@@ -1,5 +1,5 @@
 import server/scenarios { wait }
-import ./scenes { add_partner, signed_in, usual_agreement, with_server }
+import ./scenes { add_partner, send_invoice, signed_in, usual_agreement, with_server }
 
 test "finance lists and revokes a partner's keys" with scenarios {
   with_server(() => {
@@ -31,5 +31,25 @@ test "a partner's key can't set its prices or make keys" with scenarios {
     acme = add_partner(signed_in("admin"), "acme")
     expect acme.put("/partners/acme/agreements/2027-01", usual_agreement).status() == 401
     expect acme.post("/partners/acme/keys", `{"label":"spare"}`).status() == 401
+  })
+}
+
+test "a key outlasts the member of staff who made it" with scenarios {
+  with_server(() => {
+    admin = signed_in("admin")
+    id = admin.post("/staff", `{"name":"fay","password":"fay password"}`).text_at("id")
+    acme = add_partner(signed_in("fay"), "acme")
+    expect admin.delete("/staff/{id}").status() == 204
+    expect send_invoice(acme).status() == 201
+  })
+}
+
+test "each of a partner's keys can replace what another sent" with scenarios {
+  with_server(() => {
+    finance = signed_in("admin")
+    acme = add_partner(finance, "acme")
+    key = finance.post("/partners/acme/keys", `{"label":"next"}`).text_at("key")
+    next = scenarios.as_user("acme").with_header("authorization", "Bearer {key}")
+    expect [acme, next, acme].map(script => send_invoice(script).int_at("revision")) == [1, 2, 3]
   })
 }

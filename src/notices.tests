@@ -1,7 +1,12 @@
+import time { YearMonth }
+import server/attachments
+import server/saved_state
 import server/scenarios {
   becomes_true, checkpoint, last_as_reply, power_loss, set_peer, start, wait,
 }
-import ./scenes { Upload, add_partner, send_invoice, signed_in, with_server }
+import ./rating { Tally }
+import ./terms { Agreement }
+import ./scenes { Upload, add_partner, details_of, send_invoice, signed_in, with_server }
 
 const fair = Upload { charges: `[{"destination":"UK","amount":2}]` }
 
@@ -78,4 +83,40 @@ test "a notice that was refused goes out once finance corrects the address" with
     _ = finance.put("/partners/acme", `{"name":"Acme","email":"new@example.com"}`)
     expect becomes_true(5s, () => since.outgoing_calls("MAIL new@example.com").size == 1)
   })
+}
+
+test "a notice is tried for 30 days, and after that when the partner is saved" with scenarios {
+  with_server(() => {
+    acme = add_partner(signed_in("admin"), "acme")
+    set_peer("smtp", :down)
+    _ = send_invoice(acme, Upload { number: "older" })
+    wait(24h * 2, jumps: 4)
+    _ = send_invoice(acme, Upload { number: "newer" })
+    wait(24h * 29, jumps: 58)
+
+    set_peer("smtp", :ok)
+    wait(1h, jumps: 60)
+    is_sent = ["older", "newer"].map(number => {
+      acme.get("/partners/acme/invoices/{number}").contains("notified_at")
+    })
+
+    expect is_sent == [false, true]
+
+    wait(24h * 28, jumps: 28)
+    _ = signed_in("admin").put("/partners/acme", details_of("acme"))
+    expect becomes_true(5s, () => acme.get("/partners/acme/invoices/older").contains("notified_at"))
+  })
+}
+
+test "a revision isn't marked as mailed by an earlier one's notice" {
+  var state = State {}, tx = saved_state.fake_tx("", Moment.epoch())
+  review = Review.new([], Tally.new(Agreement { threshold_percent: 0, destinations: [] }))
+  month = YearMonth { year: 2027, month: 1 }
+  for _ in 0..2 {
+    _ = state.save_invoice("acme", "A", month, review, attachments.fake_file(), tx.now)
+  }
+
+  revision = each(1, 2)
+  mark_sent(edit state, edit tx, Notice { partner: "acme", number: "A", revision }, ())
+  expect (state.invoices.get(("acme", "A"))?.notified_at is not none) == (revision == 2)
 }

@@ -1,3 +1,4 @@
+import csv
 import server/scenarios { wait }
 import ./scenes {
   Upload, add_partner, send_form, send_invoice, usual_agreement, signed_in, with_server,
@@ -172,5 +173,45 @@ test "a partner may have four uploads under way" with scenarios {
     slow = add_partner(signed_in("admin"), "acme").with_slow_body(5s)
     ends = tasks.map_index(5, i => send_invoice(slow, Upload { number: "{i}" }).status())
     expect ends.sorted() == [201, 201, 201, 201, 429]
+  })
+}
+
+test "a month's 101st invoice is refused, and isn't mailed" with scenarios {
+  with_server(() => {
+    acme = add_partner(signed_in("admin"), "acme")
+    for i in 0..100 {
+      expect send_invoice(acme, Upload { number: "{i}" }).status() == 201
+    }
+
+    wait(1m)
+
+    since = scenarios.checkpoint()
+    refusal = send_invoice(acme)
+    expect refusal.status() == 409 and refusal.contains("too many invoices for that month")
+    wait(5s)
+    expect since.outgoing_calls("MAIL").is_empty()
+    expect send_invoice(acme, Upload { number: "0" }).status() == 200
+  })
+}
+
+test "a long list of unmatched lines is saved whole, or the earlier review stays" with scenarios {
+  set_time_limit(2m)
+  with_server(() => {
+    acme = add_partner(signed_in("admin"), "acme")
+    first = send_invoice(acme)
+    wait(1s)
+
+    // This list is too long to be held in memory until it's saved.
+    padding = "x".repeat(5_000)
+    long = Upload { extract: "1,1,{padding}\n".repeat(250) }
+    scenarios.set_disk_fault(:full)
+    expect send_invoice(acme, long).status() == 507
+    scenarios.set_disk_fault(:ok)
+    expect saved_review(acme) == first.body
+
+    expect send_invoice(acme, long).int_at("unmatched") == 250
+    rows = csv.rows(acme.get("/partners/acme/invoices/INV-1/unmatched.csv").body, ',')
+    expect rows[1..].map(row => row.join("|"))
+      == List.filled_by(250, i => "{i + 1}|no_destination|1,1,{padding}")
   })
 }
