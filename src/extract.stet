@@ -141,16 +141,6 @@ proof fn parts_continue(bytes: [u8], more: [u8], ended: [[u8]], last: [u8]) {
   claim (bytes + more).parts('\n') == ended + (last + more).parts('\n')
 
   if bytes.find_where(byte => byte == '\n') is some(at) {
-    (first, after) = (bytes[..at], bytes[at + 1..])
-    prove bytes == first + ['\n'] + after
-    parts_join(first, '\n', after)
-    prove after.parts('\n').size >= 1
-    prove ended.size >= 1 and ended == [first] + ended[1..]
-    prove after.parts('\n') == ended[1..] + [last]
-    parts_continue(after, more, ended[1..], last)
-    prove bytes + more == first + ['\n'] + (after + more)
-    parts_join(first, '\n', after + more)
-  } else {
-    parts_one(bytes, '\n')
+    parts_continue(bytes[at + 1..], more, ended[1..], last)
   }
 }

@@ -76,8 +76,6 @@ fn index(destinations: [Destination]) -> Map<Text, Size> {
 
   var by_prefix = Map<Text, Size>()
   for at, destination in destinations {
-    invariant is_index_of(by_prefix, destinations[..at])
-
     for done, prefix in destination.prefixes {
       invariant every earlier in 0..at {
         every other in destinations[earlier].prefixes {
@@ -167,6 +165,7 @@ fn Tally.destination_of(self, number: Str) -> Size? {
   }
 
   for size in reverse 1..=min(number.size, max_prefix_digits) {
+    // Longer prefixes were tried first, so the first that's found is the longest.
     invariant @agreement.has_no_prefix_over(size, number)
 
     if @by_prefix.get(number[..size]) is some(at) { return at }

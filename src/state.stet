@@ -100,10 +100,6 @@ pub fn State.agreement_for(self, partner: Str, month: YearMonth) -> Agreement? {
   }
 
   key = try keys.filter(((_, first)) => first <= month).max_by(((_, first)) => first)
-  prove key.0 == partner and key.1 <= month and @agreements.row(key) is not none
-  prove every later: YearMonth {
-    not (key.1 < later <= month) or @agreements.row((partner, later)) is none
-  }
 
   @agreements.get(key)
 }

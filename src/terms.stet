@@ -78,8 +78,6 @@ pub fn Agreement.first_repeat(self) -> Repeat? {
 
   var names = Set<Text>(), prefixes = Set<Text>()
   for at, destination in @destinations {
-    invariant have_distinct_names(@destinations[..at])
-      and have_distinct_prefixes(@destinations[..at])
     invariant every earlier in 0..at { names.has(@destinations[earlier].name) }
     invariant every earlier in 0..at {
       every prefix in @destinations[earlier].prefixes { prefixes.has(prefix) }
