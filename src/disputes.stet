@@ -39,13 +39,20 @@ fn sheet_of(state: State, month: YearMonth) -> csv.Writer {
       and state.invoices.row(key)?.review == review
   }
 
-  var sheet = csv.Writer.for_people(',', columns.map(column => column.1))
-  sheet.write_row(columns.map(column => column.0))
+  claim never uses csv.Writer.write_row except [new_sheet, add_review]
+
+  var sheet = new_sheet()
   for key in state.invoices_in(month) {
     invoice = state.invoices.get(key) else panic("it was just listed")
     add_review(edit sheet, key, invoice.review)
   }
 
+  sheet
+}
+
+fn new_sheet() -> csv.Writer {
+  var sheet = csv.Writer.for_people(',', columns.map(column => column.1))
+  sheet.write_row(columns.map(column => column.0))
   sheet
 }
 

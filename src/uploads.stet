@@ -146,12 +146,7 @@ fn record(
   }
 
   invoice = state.save_invoice(partner, bill.number, bill.month, reviewed, file, tx.now)
-  notices.queue(edit tx, Notice {
-    partner: partner,
-    number: bill.number,
-    revision: invoice.revision,
-  })
-
+  notices.queue(edit tx, Notice { partner, number: bill.number, revision: invoice.revision })
   invoice
 }
 
