@@ -12,8 +12,9 @@
 2. We never dispute more than was invoiced.
 3. No call is lost or counted twice. Each line of an extract counts toward one destination or is listed as unmatched.
 4. An invoice has one review. Sending its number again replaces that review.
-5. A partner sees and sends only its own invoices, and only finance sets prices.
+5. A partner sees and sends only its own invoices, nobody else can send or change them, and only finance sets prices.
 6. A partner is told the outcome of its invoice, even if the server or the mail relay was down.
+7. The month's sheet and the mail give the same disputes as the saved reviews.
 
 ## Other rules
 - A charge names its destination exactly as the agreement does. Charges for the same destination are added up, and none can be negative. Amounts have no currency.
@@ -29,5 +30,5 @@
 - Every upload is mailed, whether it's accepted or disputed, unless it's replaced before its mail goes. A mail may arrive twice. `notified_at` says when the relay took it.
 - A mail is tried for 30 days, or until the relay refuses its address. For 30 days after that, saving the partner tries it again.
 - Partners and invoices can't be deleted. A key works until it's revoked, even if whoever made it is removed.
-- An upload may have 2 GiB, 20 million lines of up to 64 KiB, and 5,000 charges that add up to 10 billion. An agreement may have 8 MiB, 5,000 destinations, prices up to 1,000 a minute with six places, and a threshold up to 100% with two.
+- An upload may have 2 GiB, 20 million lines of up to 64 KiB with their endings, and 5,000 charges that add up to 10 billion. An agreement may have 8 MiB, 5,000 destinations, prices up to 1,000 a minute with six places, and a threshold up to 100% with two.
 - A partner may have 4 uploads under way, 100 invoices for a month, 2,000 in all, and 16 GiB of unmatched lines.

@@ -56,12 +56,31 @@ The three fields come before the file. Each line of the extract is CSV: the numb
 
 ## How sure it is
 
+The proofs take Stet's libraries at their word, including the store and its keys. They say what happens if a call succeeds, so that valid requests are accepted is only tested.
+
 **Proved, for every input:**
-- Given a destination's seconds, price and charge, its disputed amount is exactly the spec's formula. A dispute never cuts into the agreed price of those seconds.
-- A review's totals are the sums of its destinations, its invoiced total is the sum of the charges, and the total disputed is never more than that.
-- Each line that's rated adds one call to one destination, or one to the unmatched count. In every review, matched plus unmatched is the number of lines rated.
-- Saving a review under a number that the partner has used replaces the earlier one, adds no row, and touches no other invoice.
 
-**Checked at every change to the data:** only finance changes partners and agreements, a saved review only gives way to its next revision, and a partner stays within its number of invoices.
+| What | Where the proof stops |
+|-|-|
+| An upload is reviewed under its partner's latest agreement that begins in or before its month, with that agreement's prices and threshold. | Reading the form and its fields is only tested. |
+| Each line of the extract counts once, wherever the chunks end. A call and its seconds go to the destination with the longest prefix of its number, and to no other. Any other line is unmatched, so matched plus unmatched is the number of lines in the extract. | Reading a line's number and seconds is only tested. |
+| The list of unmatched lines gets a row for each one, with its number and text, and for no other line. | The reason, writing the CSV, and saving and sending the file are only tested. |
+| A review has each destination that was called or charged for once, with its own calls, seconds, price and charges. Its disputed amount is exactly the spec's formula, and never cuts into the agreed price of its calls. | The JSON that shows a review is only tested. |
+| A review's totals are the sums of its destinations, its invoiced total is the sum of the charges, and the total disputed is never more than that. | |
+| Saving a review under a number that the partner has used replaces the earlier one, adds no row, and touches no other invoice. The job that mails it is added in the same change. | Surviving a crash, a full disk and simultaneous uploads is only tested. |
+| A month's sheet has one row for each disputed destination of each review that's saved for that month, and no other, with its partner, invoice, destination, and invoiced and disputed amounts. | The other columns, the header and writing the CSV are only tested. |
+| A mail goes only to the invoice's partner, is about the revision that's saved when it's made, and lists each of its disputed destinations with the amount, and no other. | Its subject and other sentences, and trying again after an outage, are only tested. |
+| A caller who isn't finance only gets past the check for their own partner. Looking up a review or its unmatched lines gives the same answer or refusal whatever other partners' invoices are, and a list has only the partner's own. | Signing in, that each route uses that check, and a list's paging are only tested. Nothing checks timing. |
 
-**Only tested:** splitting an extract into lines and reading them; finding the right agreement, destination and price for a call, and the right destination for a charge; the list of unmatched lines; what the replies, the mail and the sheet say; keeping partners apart; and surviving crashes, a full disk, a relay's outage and simultaneous uploads. test/largest.sh sends the built server 20 million calls, which it rates in about 6 seconds.
+**Proved for every route and job, and also checked at each change to the data:**
+- Only finance changes partners and agreements, and a partner is never removed.
+- Only one of a partner's own keys adds or changes its invoices, except that a job may note when the mail went.
+- A saved review is never removed, and only gives way to its next revision.
+
+It's also proved that no route saves an agreement in which two destinations share a name or a prefix. That's checked again on every upload.
+
+**Only checked at each change:** a partner stays within its number of invoices.
+
+**Tested on the whole server:** src/model.tests compares the reviews, the unmatched lines, the mail and the sheets with a plain model, over generated uploads, changes of agreement and crashes. src/main.tests injects faults, calls every route as the wrong caller, and checks that one partner's replies are the same with and without another's invoices. test/largest.sh sends the built server 20 million calls, which it rates in 3 to 6 seconds.
+
+**Not tested:** a real mail relay, `SMTP_LOGIN`, and the limits of 2 GiB for an upload and 16 GiB of unmatched lines.
