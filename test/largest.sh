@@ -1,39 +1,15 @@
 #!/bin/sh
 # Sends the built server the largest agreement, invoice and extract that it takes, and checks that
 # the review is still there after a kill.
-set -e
-
-export ADMIN_NAME=admin ADMIN_PASSWORD='a long password' MAIL_FROM=desk@example.com SMTP=log
+. "$(dirname "$0")/helpers/server.sh"
 export STET_MEMORY=1G
-
-start() {
-  "$PROGRAM" >>server.log 2>&1 &
-  server=$!
-  curl -fs --retry 30 --retry-delay 1 --retry-connrefused -o /dev/null "$URL/healthz"
-}
-
-# call CREDENTIAL PATH [curl's options]
-call() {
-  credential=$1 path=$2
-  shift 2
-  curl -sS -H "Authorization: Bearer $credential" "$@" "$URL$path"
-}
-
-text_field() { sed "s/.*\"$1\":\"\([^\"]*\)\".*/\1/"; }
-
-expect() {
-  grep -qF -- "$2" "$1" || { echo "$1 lacks $2: $(head -c 500 "$1")"; exit 1; }
-}
 
 upload() {
   call "$key" /partners/acme/invoices -F number=INV-1 -F month=2027-01 -F 'charges=<charges.json' -F "extract=@$1"
 }
 
-trap 'kill $server 2>/dev/null || true' EXIT
 start
-token=$(curl -fsS "$URL/login" --json '{"name":"admin","password":"a long password"}' | text_field token)
-call "$token" /partners/acme -f -X PUT --json '{"name":"Acme","email":"acme@example.com"}' >/dev/null
-key=$(call "$token" /partners/acme/keys -f --json '{"label":"billing"}' | text_field key)
+log_in
 
 # 5,000 destinations of 150 prefixes each, which is nearly 8 MiB.
 awk 'BEGIN {
@@ -45,7 +21,7 @@ awk 'BEGIN {
   }
   print "]}"
 }' >agreement.json
-call "$token" /partners/acme/agreements/2027-01 -f -X PUT --json @agreement.json
+key=$(add_partner acme @agreement.json)
 call "$token" /partners/acme/agreements/2027-01 -f >saved-agreement.json
 expect saved-agreement.json '"5999149"'
 
@@ -78,5 +54,4 @@ expect server.log 'to 5999: 1.24 disputed'
 test "$(call "$key" /partners/acme/invoices/INV-1/unmatched.csv -f | wc -l)" -eq 1000001
 test "$(call "$token" /disputes/2027-01 -f | grep -c ',38.0000,2.00,40.00,1.24')" -eq 5000
 
-kill $server
-wait $server
+stop

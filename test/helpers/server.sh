@@ -1,0 +1,41 @@
+# Helpers for the scripts that run the built server.
+set -e
+
+export ADMIN_NAME=admin ADMIN_PASSWORD='a long password' MAIL_FROM=desk@example.com SMTP=log
+trap 'kill $server 2>/dev/null || true' EXIT
+
+start() {
+  "$PROGRAM" >>server.log 2>&1 &
+  server=$!
+  curl -fs --retry 30 --retry-delay 1 --retry-connrefused -o /dev/null "$URL/healthz"
+}
+
+stop() {
+  kill $server
+  wait $server
+}
+
+# call CREDENTIAL PATH [curl's options]
+call() {
+  credential=$1 path=$2
+  shift 2
+  curl -sS -H "Authorization: Bearer $credential" "$@" "$URL$path"
+}
+
+text_field() { sed "s/.*\"$1\":\"\([^\"]*\)\".*/\1/"; }
+
+expect() {
+  grep -qF -- "$2" "$1" || { echo "$1 lacks $2: $(head -c 500 "$1")"; exit 1; }
+}
+
+# Sets $token to the admin's.
+log_in() {
+  token=$(curl -fsS "$URL/login" --json '{"name":"admin","password":"a long password"}' | text_field token)
+}
+
+# add_partner ID AGREEMENT, which prints the partner's key. The agreement begins in January 2027.
+add_partner() {
+  call "$token" "/partners/$1" -f -X PUT --json "{\"name\":\"$1\",\"email\":\"$1@example.com\"}" >/dev/null
+  call "$token" "/partners/$1/agreements/2027-01" -f -X PUT --json "$2"
+  call "$token" "/partners/$1/keys" -f --json '{"label":"billing"}' | text_field key
+}
