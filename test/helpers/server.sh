@@ -39,3 +39,20 @@ add_partner() {
   call "$token" "/partners/$1/agreements/2027-01" -f -X PUT --json "$2"
   call "$token" "/partners/$1/keys" -f --json '{"label":"billing"}' | text_field key
 }
+
+# junk_charges TEXT prints the most charges that an invoice may have. None is for an agreed
+# destination, and each one's name is 100 bytes long, since it has TEXT 96 times.
+junk_charges() {
+  TEXT=$1 awk 'BEGIN {
+    for (i = 0; i < 96; i++) padding = padding ENVIRON["TEXT"]
+    for (d = 1000; d < 6000; d++) printf "%s{\"destination\":\"%d%s\",\"amount\":1}", (d > 1000 ? "," : "["), d, padding
+    print "]"
+  }'
+}
+
+# send_charges PARTNER KEY NUMBER MONTH sends charges.json with an empty extract. It prints the
+# status, and leaves the reply in reply.json.
+send_charges() {
+  call "$2" "/partners/$1/invoices" -o reply.json -w '%{http_code}' --form-string "number=$3" \
+    -F "month=$4" -F 'charges=<charges.json' -F extract=@/dev/null
+}
