@@ -1,28 +1,47 @@
 #!/bin/sh
-# One partner sends the largest invoices until it's refused. The others still have to be served.
+# One partner sends large invoices until it's refused. The others still have to be served.
+# This watches the server's real memory, so it doesn't depend on what the limits count.
 . "$(dirname "$0")/helpers/server.sh"
 export STET_MEMORY=512M
 export SMTP=127.0.0.1:$((PORT + 1))  # No relay is there, which keeps the mail out of the log.
 
-start
-log_in
-agreement='{"threshold_percent":2,"destinations":[]}'
-acme=$(add_partner acme "$agreement")
-bolt=$(add_partner bolt "$agreement")
-junk_charges x >charges.json
+awk 'BEGIN {
+  printf "{\"threshold_percent\":2,\"destinations\":["
+  for (d = 1000; d < 6000; d++) {
+    printf "%s{\"name\":\"%0100d\",\"price_per_minute\":1,\"prefixes\":[\"%d\"]}", (d > 1000 ? "," : ""), d, d
+  }
+  print "]}"
+}' >agreement.json
 
-# It keeps trying, unless it's told that it has reached a limit of its own.
-for number in $(seq 0 599); do
-  status=$(send_charges acme "$acme" "$number" $((2028 + number / 100))-01)
-  if [ "$status" = 409 ]; then break; fi
-done
+seq -f %g,60 1000 5999 >every-destination.csv
+junk_charges x >junk.json
+echo '[]' >none.json
 
-for number in $(seq 30); do
-  send_charges bolt "$bolt" "$number" 2027-01 >/dev/null
-  expect reply.json '"disputed":5000.00,'
-done
+# flood CHARGES EXTRACT
+flood() {
+  export DATA="data-$1-$(basename "$2")"
+  start
+  log_in
+  acme=$(add_partner acme @agreement.json)
+  bolt=$(add_partner bolt @agreement.json)
 
-test "$(call "$token" /disputes/2027-01 -f | grep -c '^bolt,')" -eq 150000
-test "$status" = 409
+  # It keeps trying, unless it's told that it has reached a limit of its own.
+  for number in $(seq 0 599); do
+    status=$(send_invoice acme "$acme" "$number" $((2028 + number / 100))-01 "$1" "$2")
+    if [ "$status" = 409 ]; then break; fi
+  done
 
-stop
+  for number in $(seq 30); do
+    send_invoice bolt "$bolt" "$number" 2027-01 junk.json /dev/null >/dev/null
+    expect reply.json '"disputed":5000.00,'
+  done
+
+  test "$(call "$token" /disputes/2027-01 -f | grep -c '^bolt,')" -eq 150000
+  test "$status" = 409
+  stop
+}
+
+# A review grows with the invoice's charges, with its calls, or with both.
+flood none.json every-destination.csv
+flood junk.json /dev/null
+flood junk.json every-destination.csv

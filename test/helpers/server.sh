@@ -50,9 +50,9 @@ junk_charges() {
   }'
 }
 
-# send_charges PARTNER KEY NUMBER MONTH sends charges.json with an empty extract. It prints the
-# status, and leaves the reply in reply.json.
-send_charges() {
+# send_invoice PARTNER KEY NUMBER MONTH CHARGES_FILE EXTRACT_FILE prints the status, and leaves the
+# reply in reply.json.
+send_invoice() {
   call "$2" "/partners/$1/invoices" -o reply.json -w '%{http_code}' --form-string "number=$3" \
-    -F "month=$4" -F 'charges=<charges.json' -F extract=@/dev/null
+    -F "month=$4" -F "charges=<$5" -F "extract=@$6"
 }
