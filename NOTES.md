@@ -31,4 +31,4 @@
 - A mail is tried for 30 days, or until the relay refuses its address. For 30 days after that, saving the partner tries it again.
 - Partners and invoices can't be deleted. A key works until it's revoked, even if whoever made it is removed.
 - An upload may have 2 GiB, 20 million lines of up to 64 KiB with their endings, and 5,000 charges that add up to 10 billion. An agreement may have 8 MiB, 5,000 destinations, prices up to 1,000 a minute with six places, and a threshold up to 100% with two.
-- A partner may have 4 uploads under way, 100 invoices for a month, 2,000 in all, and 16 GiB of unmatched lines.
+- A partner may have 4 uploads under way, 100 invoices for a month, 2,000 in all, and 16 GiB of unmatched lines. Its saved reviews may list 1,000,000 destinations between them.

@@ -79,7 +79,7 @@ The proofs take Stet's libraries at their word, including the store and its keys
 
 It's also proved that no route saves an agreement in which two destinations share a name or a prefix. That's checked again on every upload.
 
-**Only checked at each change:** a partner stays within its number of invoices.
+**Only checked at each change:** a partner stays within its number of invoices, and of destinations in their reviews.
 
 **Tested on the whole server:** src/model.tests compares the reviews, the unmatched lines, the mail and the sheets with a plain model, over generated uploads, changes of agreement and crashes. src/main.tests injects faults, calls every route as the wrong caller, and checks that one partner's replies are the same with and without another's invoices. test/largest.sh sends the built server 20 million calls, which it rates in 3 to 6 seconds.
 

@@ -51,12 +51,14 @@ fn Invoice.differs_only_in_notice(self, other: Invoice) -> Bool {
 pub data InvoiceIndexes {
   month: store.Index<YearMonth>,
   month_and_partner: store.Index<(YearMonth, Text)>,
+  findings: store.Index<Text>,  // It adds up how many each partner's reviews have.
 }
 
 pub InvoiceIndexes is store.Indexes<(Text, Text), Invoice> {
   fn add_keys(edit self, key: (Text, Text), invoice: Invoice) {
     @month.add(invoice.month)
     @month_and_partner.add((invoice.month, key.0))
+    @findings.add_amount(key.0, invoice.review.findings.size)
   }
 }
 
@@ -204,6 +206,19 @@ pub State is saved_state.Stored {
       "a partner has at most 2,000 invoices",
       within_total,
       message: "You have too many invoices.",
+    )
+
+    // A finding takes up to about 200 bytes. A partner who was past this limit before there was one
+    // can still correct its invoices, and be marked as notified.
+    within_findings = invoices.all_changes(before.invoices, ((partner, _), _, _) => {
+      invoices.sum_by(it => it.findings, partner)
+        <= max(1_000_000, before.invoices.sum_by(it => it.findings, partner))
+    })
+
+    tx.guard_rule(
+      "a partner's reviews list at most 1,000,000 destinations",
+      within_findings,
+      message: "Your invoices have too many destinations in all.",
     )
 
     within_month = invoices.all_changes(before.invoices, ((partner, _), _, later) => {

@@ -1,6 +1,7 @@
 // These tests break each rule in `State.rules` on purpose. The routes never do, so nothing else
 // would notice if a rule were weakened or removed.
 import ./rating { Tally }
+import ./review { Charge }
 
 // Returns the first rule that `who` breaks by making this edit to `before`.
 fn broken_rule(before: State, who: Str, role: Int, make_edit: fn(edit State)) -> Text? {
@@ -112,4 +113,33 @@ test "a partner has at most 2,000 invoices, and can still replace them" {
   for i in 0..2_000 { save_empty(edit full, "{i}", month_after(i)) }
   expect is_allowed(full, 0, state => save_empty(edit state, "0"))
   expect not is_allowed(full, 0, state => save_empty(edit state, "new"))
+}
+
+fn review_with(destinations: Size) -> Review {
+  charges = List.filled_by(destinations, i => Charge { destination: "{i}", amount: 1 })
+  Review.new(charges, Tally.new(Agreement { threshold_percent: 0, destinations: [] }))
+}
+
+fn save_in_month(edit state: State, partner: Str, month: Int, review: Review) {
+  file = attachments.fake_file()
+  _ = state.save_invoice(partner, "{month}", month_after(month), review, file, Moment.epoch())
+}
+
+test "a partner's reviews list at most 1,000,000 destinations, and can still be replaced" {
+  set_time_limit(2m)
+  (largest, smallest) = (review_with(5_000), review_with(1))
+
+  // The limit has room for 200 months of the largest agreement.
+  var state = State {}
+  for month in 1..200 { save_in_month(edit state, "acme", month, largest) }
+  expect is_allowed(state, 0, after => save_in_month(edit after, "acme", 200, largest))
+
+  save_in_month(edit state, "acme", 200, largest)
+  expect not is_allowed(state, 0, after => save_in_month(edit after, "acme", 201, smallest))
+  expect is_allowed(state, 0, after => save_in_month(edit after, "acme-2", 201, smallest))
+
+  // This stands for data that's older than the limit.
+  save_in_month(edit state, "acme", 201, smallest)
+  expect is_allowed(state, 0, after => save_in_month(edit after, "acme", 1, largest))
+  expect not is_allowed(state, 0, after => save_in_month(edit after, "acme", 201, review_with(2)))
 }
