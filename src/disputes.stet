@@ -39,6 +39,9 @@ fn sheet_of(state: State, month: YearMonth) -> csv.Writer {
       and state.invoices.row(key)?.review == review
   }
 
+  // However large the month is, only one review's rows are in memory at a time.
+  claim before add_review(held, _, _) { held.pending_text().is_empty() }
+
   claim never uses csv.Writer.write_row except [new_sheet, add_review]
 
   var sheet = new_sheet()
