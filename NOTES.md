@@ -26,6 +26,7 @@
 - Changing an agreement doesn't change saved reviews. The partner has to send the invoice again.
 - An agreement can't repeat a name or a prefix.
 - An unmatched line's reason is `unreadable` (not two cells of CSV), `bad_number` (not digits, after an optional +), `bad_seconds` (not a whole number from 0 to a week) or `no_destination`.
+- The month's sheet shows the reviews as they were when its download began. A download is cut off after an hour.
 - In both sheets, a ' comes before any text that a spreadsheet would run or turn into a number.
 - Every upload is mailed, whether it's accepted or disputed, unless it's replaced before its mail goes. A mail may arrive twice. `notified_at` says when the relay took it.
 - A mail is tried for 30 days, or until the relay refuses its address. For 30 days after that, saving the partner tries it again.

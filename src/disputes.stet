@@ -1,17 +1,19 @@
 // The sheet of a month's disputes, for finance.
 import csv
+import error
+import tasks
 import time { YearMonth }
-import server/http { Request, Response, Staff }
+import server/http { Staff }
 import server/sheets
 import server/verbs { Verbs }
 import ./review { Finding, Review }
 import ./state { database, State }
 
+// A download keeps the reviews that are replaced while it runs, so it can't go on for ever.
+const long_downloads = http.Options { time_limit: 1h }
+
 pub fn add_routes(edit router: http.Router<Text>) {
-  router.with(
-    http.Options { memory: 1 << 30 },
-    group => group.read("GET /disputes/:month", download),
-  )
+  router.with(long_downloads, group => group.stream("GET /disputes/:month", download))
 }
 
 const columns: List<(Str, csv.ColumnFormat)> = [
@@ -26,14 +28,21 @@ const columns: List<(Str, csv.ColumnFormat)> = [
   ("disputed", :general),
 ]
 
-fn download(_: Staff<Text>, request: Request, month: YearMonth) -> Response {
-  database.read(request, state => sheets.download("disputes-{month}.csv", sheet_of(state, month)))
+fn download(_: Staff<Text>, edit out: http.Stream, month: YearMonth) {
+  head = http.user_file_download(sheets.content_type, "disputes-{month}.csv", [])
+  out.send_with(head, to => {
+    write_sheet(database.state(), month, rows => {
+      _ = tasks.yield_now()  // Reviews that have no disputes send nothing, and so never wait.
+      to.add(rows)
+    })
+  })
 }
 
-// The sheet has a row for each disputed destination, by partner and then by invoice number.
-fn sheet_of(state: State, month: YearMonth) -> csv.Writer {
+// Passes `add` a sheet that has a row for each disputed destination, by partner and then by invoice
+// number.
+fn write_sheet(state: State, month: YearMonth, add: fn([u8]) fails error.Error) {
   // It has each of the month's saved reviews once, and no other.
-  claim add_review.calls.size == state.invoices_in(month).size
+  claim if succeeds { add_review.calls.size == state.invoices_in(month).size }
   claim before add_review(_, key, review) {
     state.invoices_in(month).get(add_review.calls.size) == key
       and state.invoices.row(key)?.review == review
@@ -42,16 +51,27 @@ fn sheet_of(state: State, month: YearMonth) -> csv.Writer {
   // However large the month is, only one review's rows are in memory at a time.
   claim before add_review(held, _, _) { held.pending_text().is_empty() }
 
+  // All of the rows are passed on.
+  claim if succeeds { flush never failed }
+  claim if succeeds {
+    after add_review(_, _, _) returned _ { flush returned _ }
+  }
+
+  claim never uses csv.Writer.take_text except [flush]
+
   claim never uses csv.Writer.write_row except [new_sheet, add_review]
 
   var sheet = new_sheet()
+  add("\u{feff}")  // Without this mark, Excel doesn't read the sheet as UTF-8.
+  flush(edit sheet, add)
   for key in state.invoices_in(month) {
     invoice = state.invoices.get(key) else panic("it was just listed")
     add_review(edit sheet, key, invoice.review)
+    flush(edit sheet, add)
   }
-
-  sheet
 }
+
+fn flush(edit sheet: csv.Writer, add: fn([u8]) fails error.Error) { add(sheet.take_text()) }
 
 fn new_sheet() -> csv.Writer {
   var sheet = csv.Writer.for_people(',', columns.map(column => column.1))

@@ -36,3 +36,32 @@ test "an invoice that's sent again is disputed once, in its latest month" with s
     expect rows_of(finance, "2027-01").size == 1 and rows_of(finance, "2027-02").size == 2
   })
 }
+
+test "the sheet is a CSV file that Excel reads as UTF-8" with scenarios {
+  with_server(() => {
+    sheet = signed_in("admin").get("/disputes/2027-01")
+    expect sheet.header("content-type") == "text/csv; charset=utf-8"
+    expect sheet.header("content-disposition").contains(`filename="disputes-2027-01.csv"`)
+    expect sheet.header("content-security-policy").starts_with("sandbox")
+    expect sheet.body.starts_with("\u{feff}partner,")
+  })
+}
+
+test "the sheet shows one moment, though an invoice is replaced as it's written" with scenarios {
+  with_server(() => {
+    finance = signed_in("admin")
+    acme = add_partner(finance, "acme")
+    for number in ["A", "B"] { _ = send_invoice(acme, Upload { number }) }
+    before = rows_of(finance, "2027-01")
+
+    (during, _) = simulate(
+      only: [],
+      () => tasks.all(
+        () => rows_of(finance, "2027-01"),
+        () => send_invoice(acme, Upload { number: "B", month: "2027-02" }),
+      ),
+    )
+
+    expect during == before or during == before[..2]
+  })
+}
