@@ -15,6 +15,16 @@ test "a cell that's ignored needn't be UTF-8" {
   expect read_call(concat(["33,5,Orl", latin_1, "ans"])) == Call { number: "33", seconds: 5 }
 }
 
+test "a cell that's ignored needn't be CSV" {
+  line = each(`4420,60,"Bob" <sip:bob@example.com>`, `4420, 60, "London, UK"`, `4420,60,19" rack`)
+  expect read_call(line) == Call { number: "4420", seconds: 60 }
+}
+
+// On Windows, Python's csv module ends a line with CR CR LF unless it's told not to.
+test "a CR that's left at the end of a line is ignored" {
+  expect read_call(each("4420,60\r", "4420,60,a\r")) == Call { number: "4420", seconds: 60 }
+}
+
 test "a line that isn't a call says why" {
   expect read_call(each("", " ", "4420", "4420;60", `"4420,60`)) fails :unreadable
   expect read_call(each("number,seconds", ",60", "+,60", "44 20,60")) fails :bad_number
