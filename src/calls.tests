@@ -37,13 +37,30 @@ test "calls that are separated by a lone CR aren't taken for one call" {
   expect read_call("44,60,a\r33,30,b") fails :unreadable
 }
 
-test "whatever follows the seconds, the call is the same or unreadable" (rest: List<u8>) {
+// Text after a CR may be another call, so that alone can make the line unreadable.
+fn expect_same_call_with(rest: [u8]) {
   call = read_call(concat(["4420,60,", rest])) catch reason {
-    expect reason is :unreadable and (rest.has('"') or rest.has('\r'))
+    expect reason is :unreadable and rest.trim_end().has('\r')
     return
   }
 
   expect call == Call { number: "4420", seconds: 60 }
+}
+
+test "whatever follows the seconds, the call is the same" (rest: List<u8>) {
+  expect_same_call_with(rest)
+}
+
+table Mark | text: Str {
+  letter   | "x"
+  space    | " "
+  comma    | ","
+  quote    | "\""
+  cr       | "\r"
+}
+
+test "whatever CSV's own marks follow the seconds, the call is the same" (marks: List<Mark>) {
+  expect_same_call_with(marks.map(mark => mark.text).join(""))
 }
 
 test "any bytes give a call or a reason, and never a panic" (line: List<u8>) {
