@@ -25,7 +25,8 @@
 - A month with no agreement gets 409, and so does an upload whose agreement changes while it's being read.
 - Changing an agreement doesn't change saved reviews. The partner has to send the invoice again.
 - An agreement can't repeat a name or a prefix.
-- An unmatched line's reason is `unreadable` (not two cells of CSV), `bad_number` (not digits, after an optional +), `bad_seconds` (not a whole number from 0 to a week) or `no_destination`.
+- Each line of an extract is read by itself, so a quoted cell can't go on to the next.
+- An unmatched line's reason is `unreadable` (it doesn't begin with two cells of CSV, or a lone CR divides it), `bad_number` (not digits, after an optional +), `bad_seconds` (not a whole number from 0 to a week) or `no_destination`.
 - The month's sheet shows the reviews as they were when its download began. A download is cut off after an hour.
 - In both sheets, a ' comes before any text that a spreadsheet would run or turn into a number.
 - Every upload is mailed, whether it's accepted or disputed, unless it's replaced before its mail goes. A mail may arrive twice. `notified_at` says when the relay took it.

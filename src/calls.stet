@@ -13,8 +13,7 @@ pub data Call { number: Text, seconds: CallSeconds }
 pub type Unmatched = unreadable | bad_number | bad_seconds | no_destination
 
 pub fn read_call(line: [u8]) -> Call fails Unmatched {
-  // The ignored cells may be in any encoding.
-  text = line.utf8_lossy()
+  text = without_ignored_cells(line.trim_end()).utf8_lossy()
   var cells = csv.reader(text, ',')
   has_row = cells.next() catch _ { fail Unmatched.unreadable }
   if not has_row or cells.row.size < 2 { fail Unmatched.unreadable }
@@ -23,6 +22,22 @@ pub fn read_call(line: [u8]) -> Call fails Unmatched {
   if not terms.is_digits(number) { fail Unmatched.bad_number }
   seconds = read_seconds(cells.row[1].trim()) else fail Unmatched.bad_seconds
   Call { number, seconds }
+}
+
+// The ignored cells may be in any encoding, and needn't be CSV. But what follows a CR may be
+// another call, so a line that has one is kept whole, and the reader refuses it unless the CR is in
+// quotes.
+fn without_ignored_cells(line: [u8]) -> [u8] {
+  if line.has('\r') { return line }
+  var is_quoted = false, is_second_cell = false
+  for at, byte in line {
+    if byte == '"' { is_quoted = not is_quoted }
+    if byte != ',' or is_quoted { continue }
+    if is_second_cell { return line[..at] }
+    is_second_cell = true
+  }
+
+  line
 }
 
 // The call that `read_call` finds, for claims. Their lists can be longer than any that code holds.

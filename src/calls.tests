@@ -34,7 +34,13 @@ test "a line that isn't a call says why" {
 }
 
 test "calls that are separated by a lone CR aren't taken for one call" {
-  expect read_call("44,60,a\r33,30,b") fails :unreadable
+  expect read_call(each("44,60,a\r33,30,b", "44,60,5\"\r33,30,6\"")) fails :unreadable
+  expect read_call("44,60,\"a\rb\"") == Call { number: "44", seconds: 60 }
+}
+
+test "a comma in quotes doesn't end the number or the seconds" {
+  expect read_call(`"44,20",60`) fails :bad_number
+  expect read_call(`44,"1,200",a`) fails :bad_seconds
 }
 
 // Text after a CR may be another call, so that alone can make the line unreadable.
