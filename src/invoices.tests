@@ -35,3 +35,14 @@ test "a partner lists its own invoices, a page at a time" with scenarios {
     expect bolt.get("/partners/acme/invoices").status() == 404
   })
 }
+
+// The server refuses any path that has . or .. as a part, even if its slashes are escaped.
+test "a number that couldn't be looked up is refused" with scenarios {
+  with_server(() => {
+    acme = add_partner(signed_in("admin"), "acme")
+    for number in ["./2027-01", "a/../b", `.\2027-01`, "a;."] {
+      reply = send_invoice(acme, Upload { number })
+      expect reply.status() == 400 and reply.text_at("field") == "number"
+    }
+  })
+}
