@@ -46,3 +46,38 @@ test "a number that couldn't be looked up is refused" with scenarios {
     }
   })
 }
+
+// The characters that mean something in a path.
+table Piece | text: Str {
+  letter    | "a"
+  dot       | "."
+  dots      | ".."
+  slash     | "/"
+  backslash | "\\"
+  semicolon | ";"
+  escape    | "%2e"
+  query     | "?"
+  fragment  | "#"
+  space     | " "
+}
+
+type Pieces = List<Piece> where 1 <= it.size <= 4
+type Numbers = List<Pieces> where it.size <= 10
+
+test "every invoice that's saved can be looked up" (numbers: Numbers) with scenarios {
+  set_time_limit(2m)
+  with_server(() => {
+    acme = add_partner(signed_in("admin"), "acme")
+    for pieces in numbers {
+      number = pieces.map(piece => piece.text).join("")
+      path = "/partners/acme/invoices/{number.percent_encode()}"
+      if send_invoice(acme, Upload { number }).status() == 400 {
+        // A number is only refused for its spaces, or if the path would be.
+        expect number.trim() != number or acme.get(path).status() == 400
+      } else {
+        expect acme.get(path).text_at("number") == number
+        expect acme.get("{path}/unmatched.csv").status() == 200
+      }
+    }
+  })
+}
