@@ -20,7 +20,7 @@
 - A charge names its destination exactly as the agreement does. Charges for the same destination are added up, and none can be negative. Amounts have no currency.
 - Each destination stands alone, so a low charge for one doesn't offset a high one for another.
 - A review leaves out destinations that had no calls and no charge. It shows the expected amount rounded to four places.
-- An invoice's number is its partner's own, and is compared exactly, so INV-1 and inv-1 are two invoices. It's 1 to 100 printable ASCII characters, with no spaces around them, and isn't "." or "..".
+- An invoice's number is its partner's own, and is compared exactly, so INV-1 and inv-1 are two invoices. It's 1 to 100 printable ASCII characters, with no spaces around them. Split at each `/`, `\` and `;`, it has no part that's `.` or `..`.
 - Of two uploads under one number, the one that finishes last stays. It may move the invoice to another month. A refused upload leaves the earlier review as it was.
 - A month with no agreement gets 409, and so does an upload whose agreement changes while it's being read.
 - Changing an agreement doesn't change saved reviews. The partner has to send the invoice again.

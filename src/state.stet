@@ -25,13 +25,15 @@ pub data Partner { name: PartnerName, email: Email }
 
 pub type InvoiceNumber = Text where is_invoice_number(it)
 
-// A space at either end would let one number pass for two, and "." or ".." can't be in a path.
+const path_separators = ascii_set("/\\;")
+
+// A space at either end would let one number pass for two. A number has to fit in a path too, and
+// the server refuses one that has "." or ".." as a part, even between escaped separators.
 fn is_invoice_number(text: Str) -> Bool {
   1 <= text.size <= 100
     and text.bytes.all(byte => byte is ' '..='~')
     and text.trim() == text
-    and text != "."
-    and text != ".."
+    and not text.split_in(path_separators).any(part => part == "." or part == "..")
 }
 
 // The latest upload under one number. `revision` counts the uploads, from 1.

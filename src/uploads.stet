@@ -154,8 +154,10 @@ fn record(
 data Bill { number: InvoiceNumber, month: YearMonth, charges: Charges }
 
 fn read_bill(edit form: multipart.Reader) -> Bill {
-  number = InvoiceNumber.of(field(edit form, "number"))
-    else fail invalid("number", "must be 1 to 100 ASCII characters, with no spaces around them")
+  number = InvoiceNumber.of(field(edit form, "number")) else fail invalid(
+    "number",
+    "must be 1 to 100 ASCII characters, with no spaces around them, and no part that's . or ..",
+  )
 
   month =
     YearMonth.parse(field(edit form, "month")) else fail invalid("month", "must be like 2027-01")
