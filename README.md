@@ -15,6 +15,9 @@ An HTTP service for carriers that bill each other. A partner's script uploads an
 | `SMTP_LOGIN` | user:password@HOST, if the relay needs a login |
 | `HOST`, `PORT`, `DATA` | Where it listens and saves: 127.0.0.1, 8080 and data/ by default |
 | `HOSTS` | The names that it answers to, once it's deployed |
+| `STET_MEMORY` | Its memory limit, such as `2G`. It stops saving once three quarters are in use |
+
+Reviews are kept in memory, and one partner's can take up to 200 MB. An upload under the largest agreement takes about 100 MB more while it runs.
 
 Finance adds a partner, its agreement and a key for its script:
 
@@ -62,25 +65,25 @@ The proofs take Stet's libraries at their word, including the store and its keys
 
 | What | Where the proof stops |
 |-|-|
-| An upload is reviewed under its partner's latest agreement that begins in or before its month, with that agreement's prices and threshold. | Reading the form and its fields is only tested. |
+| An upload is reviewed under its partner's latest agreement that begins in or before its month, with that agreement's prices and threshold. | Reading the form and its fields, and handing the finished review to the store, are only tested. |
 | Each line of the extract counts once, wherever the chunks end. A call and its seconds go to the destination with the longest prefix of its number, and to no other. Any other line is unmatched, so matched plus unmatched is the number of lines in the extract. | Reading a line's number and seconds is only tested. |
 | The list of unmatched lines gets a row for each one, with its number and text, and for no other line. | The reason, writing the CSV, and saving and sending the file are only tested. |
 | A review has each destination that was called or charged for once, with its own calls, seconds, price and charges. Its disputed amount is exactly the spec's formula, and never cuts into the agreed price of its calls. | The JSON that shows a review is only tested. |
 | A review's totals are the sums of its destinations, its invoiced total is the sum of the charges, and the total disputed is never more than that. | |
 | Saving a review under a number that the partner has used replaces the earlier one, adds no row, and touches no other invoice. The job that mails it is added in the same change. | Surviving a crash, a full disk and simultaneous uploads is only tested. |
-| A month's sheet has one row for each disputed destination of each review that's saved for that month, and no other, with its partner, invoice, destination, and invoiced and disputed amounts. | The other columns, the header and writing the CSV are only tested. |
+| A month's sheet has one row for each disputed destination of each review that's saved for that month, and no other, with its partner, invoice, destination, and invoiced and disputed amounts. It's passed on a review at a time. | The other columns, the header, and writing and sending the CSV are only tested. |
 | A mail goes only to the invoice's partner, is about the revision that's saved when it's made, and lists each of its disputed destinations with the amount, and no other. | Its subject and other sentences, and trying again after an outage, are only tested. |
 | A caller who isn't finance only gets past the check for their own partner. Looking up a review or its unmatched lines gives the same answer or refusal whatever other partners' invoices are, and a list has only the partner's own. | Signing in, that each route uses that check, and a list's paging are only tested. Nothing checks timing. |
 
 **Proved for every route and job, and also checked at each change to the data:**
 - Only finance changes partners and agreements, and a partner is never removed.
-- Only one of a partner's own keys adds or changes its invoices, except that a job may note when the mail went.
+- Only one of a partner's own keys adds or changes its invoices, except that a job may note when the mail went. Finding a key's partner is only tested, and finance can make a key for any partner.
 - A saved review is never removed, and only gives way to its next revision.
 
 It's also proved that no route saves an agreement in which two destinations share a name or a prefix. That's checked again on every upload.
 
 **Only checked at each change:** a partner stays within its number of invoices, and of destinations in their reviews.
 
-**Tested on the whole server:** src/model.tests compares the reviews, the unmatched lines, the mail and the sheets with a plain model, over generated uploads, changes of agreement and crashes. src/main.tests injects faults, calls every route as the wrong caller, and checks that one partner's replies are the same with and without another's invoices. test/largest.sh sends the built server 20 million calls, which it rates in 3 to 6 seconds.
+**Tested on the whole server:** src/model.tests compares the reviews, the unmatched lines, the mail and the sheets with a plain model, over generated uploads, changes of agreement and crashes. src/main.tests injects faults, calls every route as the wrong caller, and checks that one partner's replies are the same with and without another's invoices. test/largest.sh sends the built server 20 million calls, which it rates in 3 to 6 seconds. test/greedy-partner.sh checks that one partner can't fill its memory, and test/largest-sheet.sh downloads a sheet that wouldn't fit there.
 
-**Not tested:** a real mail relay, `SMTP_LOGIN`, and the limits of 2 GiB for an upload and 16 GiB of unmatched lines.
+**Only tried by hand:** mail over TLS with `SMTP_LOGIN`, to a stand-in for a relay, and the limits of 2 GiB for an upload and 16 GiB of unmatched lines. No real relay has been tried.
