@@ -11,21 +11,21 @@ import ./scenes {
   usual_settings, with_server,
 }
 
-// This runs many times, each with a different fault inside `simulate`: a crash, a power loss, a
-// full disk, or a mail that's lost or held up.
-test "whatever fails, a replaced review is whole, is the only one, and is mailed" with scenarios {
-  set_time_limit(5m)
+fn replace_a_review(with_faults: fn(fn() -> scenarios.Reply) -> scenarios.Reply) {
   with_server(() => {
     acme = add_partner(signed_in("admin"), "acme")
     since = checkpoint()
     _ = send_invoice(acme)
 
     second = Upload { charges: `[{"destination":"UK","amount":3}]`, extract: "44,60\n1,1\n2,2\n" }
-    reply = simulate(() => {
+    reply = with_faults(() => {
       sent = send_invoice(acme, second)
       wait(1s)  // The notice is sent in this time.
       sent
     })
+
+    // An upload whose connection broke may still be waiting for a slow disk.
+    if reply.end is not :status(_) { wait(1m, jumps: 6) }
 
     saved = acme.get("/partners/acme/invoices/INV-1")
     is_replaced = saved.int_at("revision") == 2
@@ -44,6 +44,22 @@ test "whatever fails, a replaced review is whole, is the only one, and is mailed
     last_mail = scenarios.last_as_reply(since.outgoing_calls("MAIL acme@example.com"))
     expect last_mail.header("subject") == "Invoice INV-1: {disputed} disputed"
   })
+}
+
+// This runs many times, each with a different fault inside `simulate`: a crash, a power loss, a
+// full disk, or a mail that's lost or held up.
+test "whatever fails, a replaced review is whole, is the only one, and is mailed" with scenarios {
+  set_time_limit(5m)
+  replace_a_review(steps => simulate(() => steps()))
+}
+
+test "a review that's saved after its connection broke is whole, and is mailed" with scenarios {
+  replace_a_review(
+    steps => simulate(
+      replay: "random_fault(step, 1), random_fault(step, 2), random_fault(step, 5), order(3228595648), dice(270278)",
+      () => steps(),
+    )
+  )
 }
 
 // A customer is a partner, with one invoice and a spare key that finance revokes.
