@@ -40,6 +40,15 @@ The partner sends an invoice. Its mobile calls should cost 10.00, and 10.20 is a
 
 The three fields come before the file. Each line of the extract is CSV: the number called, with its country code, then the whole seconds, then anything else. It has no header. The reply is the review, with 201 for a new number and 200 for one that's replaced.
 
+### When a member of staff leaves
+
+Whoever makes a key sees it, and it keeps working after they're removed. So an admin replaces the keys that a leaver made:
+
+1. Find the leaver's `id` in `GET /staff`, and remove them with `DELETE /staff/:id`, so that they can't make any more.
+2. For each partner in `GET /partners`, look in `GET /partners/:partner/keys` for keys whose `creator` is that id. If you no longer have the id, look for a `creator` that isn't in `GET /staff`.
+3. Make a new key with `POST /partners/:partner/keys`, and give it to the partner. Both keys work for now.
+4. Once the partner's script has the new key, revoke the old one with `DELETE /partners/:partner/keys/:id`. If you don't trust the leaver, do this first.
+
 ## Routes
 
 | Who | Route | What it does |

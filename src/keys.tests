@@ -44,6 +44,25 @@ test "a key outlasts the member of staff who made it" with scenarios {
   })
 }
 
+test "an admin finds and replaces a key that a leaver made" with scenarios {
+  with_server(() => {
+    admin = signed_in("admin")
+    leaver = admin.post("/staff", `{"name":"fay","password":"fay password"}`).text_at("id")
+    acme = add_partner(signed_in("fay"), "acme")
+    expect admin.delete("/staff/{leaver}").status() == 204
+    wait(1m)
+
+    key = admin.post("/partners/acme/keys", `{"label":"next"}`).text_at("key")
+    listed = admin.get("/partners/acme/keys")
+    expect [0, 1].map(at => listed.text_at("keys.{at}.creator"))
+      == [leaver, admin.get("/staff").text_at("staff.0.id")]
+
+    expect admin.delete("/partners/acme/keys/{listed.text_at("keys.0.id")}").status() == 204
+    next = scenarios.as_user("acme").with_header("authorization", "Bearer {key}")
+    expect [acme, next].map(script => send_invoice(script).status()) == [401, 201]
+  })
+}
+
 test "each of a partner's keys can replace what another sent" with scenarios {
   with_server(() => {
     finance = signed_in("admin")
