@@ -1,6 +1,7 @@
 // Helpers for the tests that run the real server on a simulated network, disk and clock.
 import json
 import multipart
+import time
 import server/scenarios { Reply, TestClient, anonymous, as_user }
 import ./main
 
@@ -14,6 +15,12 @@ pub fn usual_settings() -> List<Text> {
 }
 
 pub fn with_server(scene: fn()) { scenarios.run(main.main, settings: usual_settings(), scene) }
+
+// A scene begins on 1 March 2027. Moving far ahead ends finance's session.
+pub fn set_clock(to: Str) {
+  moment = time.parse(to) else panic("{to} isn't a time")
+  scenarios.move_clock(moment - Moment.from_ms(scenarios.checkpoint().at))
+}
 
 pub fn signed_in(name: Str) -> TestClient {
   login = anonymous().post("/login", "name={name}&password={name}+password", :form)

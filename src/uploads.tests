@@ -1,7 +1,7 @@
 import csv
 import server/scenarios { wait }
 import ./scenes {
-  Upload, add_partner, send_form, send_invoice, usual_agreement, signed_in, with_server,
+  Upload, add_partner, send_form, send_invoice, set_clock, usual_agreement, signed_in, with_server,
 }
 
 // Returns the invoice as it's now shown, but for `notified_at`, which is only added after the
@@ -213,5 +213,59 @@ test "a long list of unmatched lines is saved whole, or the earlier review stays
     rows = csv.rows(acme.get("/partners/acme/invoices/INV-1/unmatched.csv").body, ',')
     expect rows[1..].map(row => row.join("|"))
       == List.filled_by(250, i => "{i + 1}|no_destination|1,1,{padding}")
+  })
+}
+
+const two_calls = "442071234567,6000\n447700900123,6000\n"
+
+// Returns finance and a partner on 7 January 2027. The agreement is from November.
+fn set_up_in_january() -> (scenarios.TestClient, scenarios.TestClient) {
+  set_clock("2027-01-07T12:00:00Z")
+  finance = signed_in("admin")
+  acme = add_partner(finance, "acme")
+  expect finance.put("/partners/acme/agreements/2026-11", usual_agreement).status() == 204
+  (finance, acme)
+}
+
+fn is_refused_for(name: Str, reply: scenarios.Reply) -> Bool {
+  reply.status() == 400 and reply.text_at("field") == name
+}
+
+fn is_on_sheet(finance: scenarios.TestClient, month: Str) -> Bool {
+  finance.get("/disputes/{month}").body.contains("INV-1")
+}
+
+test "an invoice may only move to a month that has begun" with scenarios {
+  with_server(() => {
+    (finance, acme) = set_up_in_january()
+    since = scenarios.checkpoint()
+    first = send_invoice(acme, Upload { month: "2026-12", extract: two_calls })
+    expect first.status() == 201 and first.json_at("disputed") == "4.80"
+    for month in ["9999-12", "2072-01", "2027-02"] {
+      expect is_refused_for("month", send_invoice(acme, Upload { month, extract: two_calls }))
+      expect not is_on_sheet(finance, month)
+    }
+
+    expect saved_review(acme) == first.body and is_on_sheet(finance, "2026-12")
+    expect since.outgoing_calls("MAIL").size == 1
+
+    moved = send_invoice(acme, Upload { month: "2027-01", extract: two_calls })
+    expect moved.status() == 200 and moved.int_at("revision") == 2
+    expect is_on_sheet(finance, "2027-01") and not is_on_sheet(finance, "2026-12")
+  })
+}
+
+test "a month begins at midnight UTC, whether or not it has an agreement" with scenarios {
+  with_server(() => {
+    (finance, acme) = set_up_in_january()
+    for month in ["2026-11", "2027-01"] { _ = finance.delete("/partners/acme/agreements/{month}") }
+    february = Upload { number: "INV-6", month: "2027-02", extract: two_calls }
+    expect is_refused_for("month", send_invoice(acme, february))
+    expect finance.put("/partners/acme/agreements/2027-02", usual_agreement).status() == 204
+
+    set_clock("2027-01-31T23:59:59Z")
+    expect is_refused_for("month", send_invoice(acme, february))
+    set_clock("2027-02-01T00:00:00Z")
+    expect send_invoice(acme, february).status() == 201
   })
 }
