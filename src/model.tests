@@ -3,7 +3,7 @@
 // server's code.
 import csv
 import server/scenarios { TestClient, checkpoint, kill, last_as_reply, start, wait }
-import ./scenes { Upload, add_partner, send_invoice, signed_in, with_server }
+import ./scenes { Upload, add_partner, send_invoice, set_clock, signed_in, with_server }
 
 // One partner's id begins with the other's, and the months cross a year's end.
 table Carrier | id: Str {
@@ -15,6 +15,12 @@ table Period | text: Str {
   january    | "2027-01"
   december   | "2027-12"
   next_year  | "2028-01"
+}
+
+// A time in any of those months.
+table Edge   | text: Str {
+  first_hour | "01T00:00:00Z"
+  last_hour  | "31T23:00:00Z"
 }
 
 type Number = a | b
@@ -38,6 +44,7 @@ type Step =
   | upload(Carrier, Bill)
   | agree(Carrier, Period, Tariff)
   | withdraw(Carrier, Period)
+  | set_clock(Period, Edge)
   | crash
 
 type Steps = List<Step> where it.size <= 10
@@ -105,6 +112,7 @@ fn Bill.outcome(self, tariff: Tariff) -> Outcome {
 fn Outcome.disputed(self) -> Text { money(@disputes.sum(dispute => dispute.disputed)) }
 
 type Model {
+  this_month: Period = :next_year,
   tariffs: Map<(Carrier, Period), Tariff> =
     Map.of(Carrier.all, carrier => ((carrier, Period.january), Tariff.usual)),
   outcomes: Map<(Carrier, Number), Outcome> = Map(),
@@ -118,6 +126,12 @@ fn Model.upload(edit self, script: TestClient, carrier: Carrier, bill: Bill) {
   since = checkpoint()
   reply = send_invoice(script, bill.upload())
   wait(1s)
+  if Int(bill.period) > Int(@this_month) {
+    expect reply.status() == 400 and reply.text_at("field") == "month"
+    expect since.outgoing_calls("MAIL").is_empty()
+    return
+  }
+
   if @tariff_in(carrier, bill.period) is not some(tariff) {
     expect reply.status() == 409 and since.outgoing_calls("MAIL").is_empty()
     return
@@ -173,7 +187,8 @@ fn Model.check_sheet(self, finance: TestClient, period: Period) {
 test "the reviews, the mail and the sheets agree with a plain model" (steps: Steps) with scenarios {
   set_time_limit(5m)
   with_server(() => {
-    finance = signed_in("admin")
+    set_clock("2028-01-15T12:00:00Z")
+    var finance = signed_in("admin")
     scripts = Carrier.all.map(carrier => add_partner(finance, carrier.id))
     var model = Model {}
     for step in steps {
@@ -188,6 +203,12 @@ test "the reviews, the mail and the sheets agree with a plain model" (steps: Ste
           status = if model.tariffs.swap_remove((carrier, period)) is none { 404 } else { 204 }
           expect finance.delete("/partners/{carrier.id}/agreements/{period.text}").status()
             == status
+        }
+        // Going back can leave invoices in a month that hasn't begun, as an older build could.
+        :set_clock(period, edge) => {
+          set_clock("{period.text}-{edge.text}")
+          finance = signed_in("admin")
+          model.this_month = period
         }
         :crash => {
           kill()

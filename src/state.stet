@@ -36,6 +36,9 @@ fn is_invoice_number(text: Str) -> Bool {
     and not text.split_in(path_separators).any(part => part == "." or part == "..")
 }
 
+// A month begins at midnight UTC.
+pub fn has_begun(month: YearMonth, now: Moment) -> Bool { month <= time.date(now).year_month() }
+
 // The latest upload under one number. `revision` counts the uploads, from 1.
 pub data Invoice {
   month: YearMonth,
@@ -198,6 +201,16 @@ pub State is saved_state.Stored {
 
     kept_reviews = tx.keeps_rule("a review only gives way to its next revision", are_reviews_kept)
     proved require kept_reviews
+
+    // Finance doesn't look at a later month's sheet. An invoice that's already there can still be
+    // marked as notified.
+    in_begun_month = invoices.all_changes(before.invoices, (_, earlier, later) => {
+      saved = later else return true
+      has_begun(saved.month, tx.now) or (earlier is some(was) and saved.differs_only_in_notice(was))
+    })
+
+    kept_in_begun_month = tx.keeps_rule("an invoice's month has begun", in_begun_month)
+    proved require kept_in_begun_month
 
     // These keep one partner from filling the server's memory, or a month's sheet.
     within_total = invoices.all_changes(before.invoices, ((partner, _), _, _) => {

@@ -3,9 +3,12 @@
 import ./rating { Tally }
 import ./review { Charge }
 
+// The changes are made now, so that there are over 2,000 months to put invoices in.
+const now = time.Date { year: 2200, month: 1, day: 7 }.start_of_day()
+
 // Returns the first rule that `who` breaks by making this edit to `before`.
 fn broken_rule(before: State, who: Str, role: Int, make_edit: fn(edit State)) -> Text? {
-  var after = copy before, tx = saved_state.fake_tx(who, Moment.epoch(), role)
+  var after = copy before, tx = saved_state.fake_tx(who, now, role)
   make_edit(edit after)
   saved_state.run_rules(before, after, edit tx)
   "{try tx.broken_rule}"
@@ -99,6 +102,21 @@ test "without a key, only a job notes that a notice was sent" {
 }
 
 fn month_after(months: Int) -> YearMonth { january.plus_months(months) else panic("it's in range") }
+
+test "an invoice is only saved for a month that has begun" {
+  (this_month, next_month) =
+    (YearMonth { year: 2200, month: 1 }, YearMonth { year: 2200, month: 2 })
+  var before = State {}
+  save_empty(edit before, "A")
+  save_empty(edit before, "early", next_month)  // This stands for data that's older than the rule.
+
+  number = each("new", "A", "early")
+  expect is_allowed(before, 0, state => save_empty(edit state, number, this_month))
+  expect not is_allowed(before, 0, state => save_empty(edit state, number, next_month))
+  expect is_allowed(before, 0, state => {
+    _ = state.invoices.update(("acme", "early"), invoice => { invoice.notified_at = now })
+  })
+}
 
 test "a partner has at most 100 invoices a month, and can still replace them" {
   var full = State {}
