@@ -1,7 +1,6 @@
 # Notes
 
 ## Open questions
-- **May an invoice move to any month?** Today it may, even to 9999-12, which takes its disputes off the sheet that finance looks at. Only the latest review is kept. We could refuse a month that hasn't begun, or a change of month.
 - **Should an extract with no readable line be refused?** Today it's reviewed, so a file in UTF-16 or with semicolons has its whole invoice disputed, and replaces any earlier review.
 
 ## Rules that must always hold
@@ -12,6 +11,8 @@
 5. A partner sees and sends only its own invoices, nobody can send or change them without one of its keys, and only finance sets prices.
 6. A partner is told the outcome of its invoice, even if the server or the mail relay was down.
 7. The month's sheet and the mail give the same disputes as the saved reviews.
+8. An upload never puts an invoice in a month that hasn't begun, by the server's clock in UTC.
+9. A refused upload changes nothing. The earlier review, its unmatched lines and every sheet stay as they were, and no mail is sent for it.
 
 ## Other rules
 - Rounding down happens once, at the end. The expected amount is exact until then, so a fraction of a cent goes to the partner.
@@ -21,8 +22,10 @@
 - Each destination stands alone, so a low charge for one doesn't offset a high one for another.
 - A review leaves out destinations that had no calls and no charge. It shows the expected amount rounded to four places.
 - An invoice's number is its partner's own, and is compared exactly, so INV-1 and inv-1 are two invoices. It's 1 to 100 printable ASCII characters, with no spaces around them. Split at each `/`, `\` and `;`, it has no part that's `.` or `..`.
-- Of two uploads under one number, the one that finishes last stays. It may move the invoice to another month. A refused upload leaves the earlier review as it was.
-- A month with no agreement gets 409, and so does an upload whose agreement changes while it's being read.
+- Of two uploads under one number, the one that finishes last stays. It may move the invoice to any month that has begun.
+- A month has to have begun both when an upload's fields are read and when it's saved, whether or not it has an agreement. An invoice that's already saved for a later month stays readable, and can be replaced by one for a month that has begun.
+- An agreement may begin in any month, and any month's sheet may be downloaded.
+- A month that has begun but has no agreement gets 409, and so does an upload whose agreement changes while it's being read.
 - Changing an agreement doesn't change saved reviews. The partner has to send the invoice again.
 - An agreement can't repeat a name or a prefix.
 - An extract is trusted, and only priced. A call that's listed twice counts twice, the same calls are accepted again under a new invoice number, and nothing checks that a call was made in the invoice's month.

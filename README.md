@@ -40,6 +40,8 @@ The partner sends an invoice. Its mobile calls should cost 10.00, and 10.20 is a
 
 The three fields come before the file. Each line of the extract is CSV: the number called, with its country code, then the whole seconds, then anything else. It has no header. The reply is the review, with 201 for a new number and 200 for one that's replaced.
 
+An upload whose month hasn't begun, by the server's clock in UTC, gets 400 with the field `month`. The current month is allowed. A refused upload changes nothing, and isn't mailed.
+
 ### When a member of staff leaves
 
 Whoever makes a key sees it, and it keeps working after they're removed. So an admin replaces the keys that a leaver made:
@@ -87,12 +89,13 @@ The proofs take Stet's libraries at their word, including the store and its keys
 **Proved for every route and job, and also checked at each change to the data:**
 - Only finance changes partners and agreements, and a partner is never removed.
 - Only one of a partner's own keys adds or changes its invoices, except that a job may note when the mail went. Finding a key's partner is only tested, and finance can make a key for any partner.
+- No review is added or replaced for a month that hasn't begun. Telling the month from the clock is only tested.
 - A saved review is never removed, and only gives way to its next revision.
 
 It's also proved that no route saves an agreement in which two destinations share a name or a prefix. That's checked again on every upload.
 
 **Only checked at each change:** a partner stays within its number of invoices, and of destinations in their reviews.
 
-**Tested on the whole server:** src/model.tests compares the reviews, the unmatched lines, the mail and the sheets with a plain model, over generated uploads, changes of agreement and crashes. src/main.tests injects faults, calls every route as the wrong caller, and checks that one partner's replies are the same with and without another's invoices. test/largest.sh sends the built server 20 million calls, which it rates in 3 to 6 seconds. test/greedy-partner.sh checks that one partner can't fill its memory, and test/largest-sheet.sh downloads a sheet that wouldn't fit there.
+**Tested on the whole server:** src/model.tests compares the reviews, the unmatched lines, the mail and the sheets with a plain model, over generated uploads, changes of agreement or of the clock, and crashes. src/main.tests injects faults, calls every route as the wrong caller, and checks that one partner's replies are the same with and without another's invoices. test/largest.sh sends the built server 20 million calls, which it rates in 3 to 6 seconds. test/greedy-partner.sh checks that one partner can't fill its memory, and test/largest-sheet.sh downloads a sheet that wouldn't fit there.
 
 **Only tried by hand:** mail over TLS with `SMTP_LOGIN`, to a stand-in for a relay, and the limits of 2 GiB for an upload and 16 GiB of unmatched lines. No real relay has been tried.

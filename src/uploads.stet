@@ -16,7 +16,7 @@ import ./extract
 import ./invoices
 import ./notices { Notice }
 import ./review { Charges, Review }
-import ./state { database, Invoice, InvoiceNumber, State, is_by_key_of }
+import ./state { database, Invoice, InvoiceNumber, State, has_begun, is_by_key_of }
 import ./terms { Agreement }
 
 const large_forms = http.Options { stream_body: true, max_body: 2 << 30, time_limit: 2h, cpu: 2s }
@@ -66,6 +66,7 @@ fn receive(
   if file?.field_name != "extract" { fail invalid("extract", "must be sent as a file") }
 
   bill = read_bill(edit form)
+  require_begun(bill.month, Clock.now())
   agreement = database.state().agreement_for(allowed.partner, bill.month)
     else fail error.conflict("there's no agreement for that month", code: "no_agreement")
 
@@ -113,7 +114,8 @@ fn save(
   )
 }
 
-// Saves the review and the job that mails it, unless its agreement has changed.
+// Saves the review and the job that mails it, unless its agreement has changed, or the clock has
+// been set back to before its month.
 fn record(
   edit state: State,
   edit tx: Tx,
@@ -123,7 +125,9 @@ fn record(
   reviewed: Review,
   file: attachments.File,
 ) -> Invoice {
-  claim succeeds == ((old state).agreement_for(partner, bill.month) == agreement)
+  claim succeeds
+    == (has_begun(bill.month, old tx.now)
+      and (old state).agreement_for(partner, bill.month) == agreement)
   claim if succeeds { (old state).is_in_force(agreement, partner, bill.month) }
   claim if succeeds {
     state.invoices.row((partner, bill.number)) == result
@@ -138,6 +142,7 @@ fn record(
     }
   }
 
+  require_begun(bill.month, tx.now)
   if state.agreement_for(partner, bill.month) != agreement {
     fail error.conflict(
       "the agreement has just changed, so send the invoice again",
@@ -166,6 +171,12 @@ fn read_bill(edit form: multipart.Reader) -> Bill {
   }
 
   Bill { number, month, charges }
+}
+
+fn require_begun(month: YearMonth, now: Moment) {
+  if not has_begun(month, now) {
+    fail invalid("month", "must be a month that has begun, in UTC")
+  }
 }
 
 fn field(edit form: multipart.Reader, name: Str) -> Text {

@@ -54,10 +54,11 @@ test "each partner has its own numbers, and only it can send them" with scenario
 
 test "an invoice is checked against the agreement of its own month" with scenarios {
   with_server(() => {
+    set_clock("2072-01-07T12:00:00Z")
     finance = signed_in("admin")
     acme = add_partner(finance, "acme")
     _ = finance.put("/partners/acme/agreements/2027-03", usual_agreement.replace("0.10", "0.12"))
-    for (month, disputed) in [("2027-02", "4.80"), ("2027-03", "2.76"), ("9999-12", "2.76")] {
+    for (month, disputed) in [("2027-02", "4.80"), ("2027-03", "2.76"), ("2072-01", "2.76")] {
       expect send_invoice(acme, Upload { month }).json_at("disputed") == disputed
     }
 
@@ -267,5 +268,28 @@ test "a month begins at midnight UTC, whether or not it has an agreement" with s
     expect is_refused_for("month", send_invoice(acme, february))
     set_clock("2027-02-01T00:00:00Z")
     expect send_invoice(acme, february).status() == 201
+  })
+}
+
+test "an upload is refused if the clock is set back to before its month meanwhile" with scenarios {
+  with_server(() => {
+    (_, acme) = set_up_in_january()
+    expect status_if_interrupted(acme, () => set_clock("2026-12-31T12:00:00Z")) == 400
+    expect acme.get("/partners/acme/invoices/INV-1").status() == 404
+  })
+}
+
+test "an invoice that's already in a later month can be read and replaced" with scenarios {
+  with_server(() => {
+    // It's sent in March, and then the clock goes back.
+    acme = add_partner(signed_in("admin"), "acme")
+    march = Upload { month: "2027-03" }
+    first = send_invoice(acme, march)
+    wait(1s)
+    set_clock("2027-01-07T12:00:00Z")
+
+    expect is_refused_for("month", send_invoice(acme, march))
+    expect saved_review(acme) == first.body and is_on_sheet(signed_in("admin"), "2027-03")
+    expect send_invoice(acme, Upload { month: "2027-01" }).int_at("revision") == 2
   })
 }

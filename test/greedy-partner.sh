@@ -27,7 +27,7 @@ flood() {
 
   # It keeps trying, unless it's told that it has reached a limit of its own.
   for number in $(seq 0 599); do
-    status=$(send_invoice acme "$acme" "$number" $((2028 + number / 100))-01 "$1" "$2")
+    status=$(send_invoice acme "$acme" "$number" $((2020 + number / 100))-01 "$1" "$2")
     if [ "$status" = 409 ]; then break; fi
   done
 

@@ -22,7 +22,7 @@ awk 'BEGIN {
   print "]}"
 }' >agreement.json
 key=$(add_partner acme @agreement.json)
-call "$token" /partners/acme/agreements/2027-01 -f >saved-agreement.json
+call "$token" /partners/acme/agreements/2020-01 -f >saved-agreement.json
 expect saved-agreement.json '"5999149"'
 
 awk 'BEGIN {

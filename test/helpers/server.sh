@@ -33,10 +33,10 @@ log_in() {
   token=$(curl -fsS "$URL/login" --json '{"name":"admin","password":"a long password"}' | text_field token)
 }
 
-# add_partner ID AGREEMENT, which prints the partner's key. The agreement begins in January 2027.
+# add_partner ID AGREEMENT, which prints the partner's key. The agreement begins in January 2020.
 add_partner() {
   call "$token" "/partners/$1" -f -X PUT --json "{\"name\":\"$1\",\"email\":\"$1@example.com\"}" >/dev/null
-  call "$token" "/partners/$1/agreements/2027-01" -f -X PUT --json "$2"
+  call "$token" "/partners/$1/agreements/2020-01" -f -X PUT --json "$2"
   call "$token" "/partners/$1/keys" -f --json '{"label":"billing"}' | text_field key
 }
 
