@@ -293,3 +293,71 @@ test "an invoice that's already in a later month can be read and replaced" with 
     expect send_invoice(acme, Upload { month: "2027-01" }).int_at("revision") == 2
   })
 }
+
+test "an extract in the wrong format is refused, and leaves the earlier review" with scenarios {
+  with_server(() => {
+    (finance, acme) = set_up_in_january()
+    since = scenarios.checkpoint()
+    _ = send_invoice(acme, Upload { month: "2026-12", extract: two_calls })
+    wait(1s)
+    good = send_invoice(acme, Upload { extract: two_calls })
+    sheet = finance.get("/disputes/2027-01").body
+
+    utf_16 = concat([[0xff, 0xfe], two_calls.bytes.flat_map(byte => [byte, 0])])
+    wrong_formats: List<[u8]> = [
+      utf_16,
+      two_calls.replace(",", ";"),
+      two_calls.replace(",", "\t"),
+      two_calls.replace("\n", "\r"),
+      "6000,442071234567\n6000,447700900123\n",
+    ]
+
+    usual = Upload {}
+    for contents in wrong_formats {
+      parts = usual.parts()[..3] + [:file("extract", "calls.csv", "text/csv", contents)]
+      reply = send_form(acme, "acme", parts)
+      expect is_refused_for("extract", reply)
+      expect reply.text_at("message")
+        == "no line could be read as a call. Each should be the number called, a comma and the whole seconds, as in 442071234567,60, in UTF-8 and ending in LF or CR LF"
+    }
+
+    expect good.int_at("revision") == 2 and good.json_at("disputed") == "4.80"
+    expect saved_review(acme) == good.body and finance.get("/disputes/2027-01").body == sheet
+    expect acme.get("/partners/acme/invoices/INV-1/unmatched.csv").body.lines().size == 1
+    expect since.outgoing_calls("MAIL").size == 2
+  })
+}
+
+// Returns the status, the lines, how many of them matched, and the amount disputed.
+fn outline(reply: scenarios.Reply) -> (Int, Int, Int, Text) {
+  (reply.status(), reply.int_at("lines"), reply.int_at("matched"), reply.json_at("disputed"))
+}
+
+test "a header alone is refused, but an empty file or any one call is reviewed" with scenarios {
+  with_server(() => {
+    (_, acme) = set_up_in_january()
+    header = Upload { number: "INV-2", extract: "number,seconds" }
+    expect is_refused_for("extract", send_invoice(acme, header))
+    expect acme.get("/partners/acme/invoices/INV-2").status() == 404
+    expect outline(send_invoice(acme, Upload { ..header, extract: "" })) == (201, 0, 0, "17.04")
+
+    elsewhere = Upload { number: "INV-3", extract: "number,seconds\n15551234,60\n" }
+    expect outline(send_invoice(acme, elsewhere)) == (201, 2, 0, "17.04")
+    rows = csv.rows(acme.get("/partners/acme/invoices/INV-3/unmatched.csv").body, ',')
+    expect rows[1..].map(row => row[..2].join("|")) == ["1|bad_number", "2|no_destination"]
+  })
+}
+
+test "one call is enough, however late it comes" with scenarios {
+  set_time_limit(2m)
+  with_server(() => {
+    (_, acme) = set_up_in_january()
+    junk = "x\n".repeat(100_000)
+    late = Upload { number: "INV-4", extract: junk + "447700900123,6000" }
+    expect outline(send_invoice(acme, late)) == (201, 100_001, 1, "6.84")
+    expect is_refused_for("extract", send_invoice(acme, Upload { number: "INV-5", extract: junk }))
+
+    // The refused list was too long to be held in memory, and nothing is left of it on the disk.
+    expect scenarios.count_files_containing("unreadable") == 1
+  })
+}
