@@ -37,6 +37,11 @@ pub fn rate(
     result.agreement == agreement and result.counts(lines_of(received()))
   }
 
+  // A file in another format is never taken for an invoice that had no calls.
+  claim if succeeds {
+    result.lines == 0 or rating.has_any_call(lines_of(received()))
+  }
+
   // The sheet has its header and a row for each unmatched line, and all of it is passed on.
   claim if succeeds { csv.Writer.write_row.calls.size == 1 + result.unmatched }
   claim if succeeds {

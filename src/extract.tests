@@ -40,21 +40,29 @@ test "a long list has every line" {
   expect rows.map(row => copy row[0]) == List.filled_by(250, i => "{i + 1}")
 }
 
-table Line   | text: Str       | is_matched: Bool {
-  call       | "4420,60\n"     | true
-  windows    | "4420,60,é\r\n" | true
-  elsewhere  | "33,60\n"       | false
-  blank      | "\n"            | false
-  open_quote | "\"4420,60\n"   | false
+table Line   | text: Str       | is_call: Bool | is_matched: Bool {
+  call       | "4420,60\n"     | true          | true
+  windows    | "4420,60,é\r\n" | true          | true
+  elsewhere  | "33,60\n"       | true          | false
+  blank      | "\n"            | false         | false
+  open_quote | "\"4420,60\n"   | false         | false
+  header     | "to,seconds\n"  | false         | false
+  swapped    | "60,44207123\n" | false         | false
 }
 
 type ChunkSize = Int where 1 <= it <= 20
 
-test "each line is matched or listed, wherever the chunks end" (
+test "if any line is a call, each is matched or listed, wherever the chunks end" (
   lines: List<Line>,
   chunk_size: ChunkSize,
 ) {
-  (tally, rows) = rate_in_chunks(lines.map(line => line.text).join(""), chunk_size)
+  text = lines.map(line => line.text).join("")
+  if not lines.is_empty() and not lines.any(line => line.is_call) {
+    expect rate_in_chunks(text, chunk_size) fails error.Error { status: 400, .. }
+    return
+  }
+
+  (tally, rows) = rate_in_chunks(text, chunk_size)
   var unmatched = List<Text>()
   for at, line in lines {
     if not line.is_matched { unmatched.push("{at + 1}") }

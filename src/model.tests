@@ -38,7 +38,21 @@ table Tariff | percent: Int | uk: Int | mobile: Int? {
   flat       | 10           | 3       | none
 }
 
-data Bill { number: Number, period: Period, cents: List<(Place, u8)>, seconds: List<(Place, u8)> }
+// Lines that aren't calls.
+table Junk  | text: Str {
+  header    | "number,seconds\n"
+  semicolon | "440123;60\n"
+  swapped   | "60,442071234567\n"
+}
+
+// The extract has the junk first, and then the calls.
+data Bill {
+  number: Number,
+  period: Period,
+  cents: List<(Place, u8)>,
+  junk: List<Junk>,
+  seconds: List<(Place, u8)>,
+}
 
 type Step =
   | upload(Carrier, Bill)
@@ -78,7 +92,8 @@ fn Bill.upload(self) -> Upload {
     "\{\"destination\":\"{place.title}\",\"amount\":{money(cents)}}"
   })
 
-  extract = @seconds.map(((place, seconds)) => "{place.prefix}0123,{seconds}\n").join("")
+  calls = @seconds.map(((place, seconds)) => "{place.prefix}0123,{seconds}\n")
+  extract = @junk.map(line => line.text).join("") + calls.join("")
   Upload { number: @number.name, month: @period.text, charges: "[{charges.join(",")}]", extract }
 }
 
@@ -101,9 +116,9 @@ fn Bill.outcome(self, tariff: Tariff) -> Outcome {
     }
   })
 
-  var unmatched = List<Text>()
+  var unmatched = List.filled_by(@junk.size, at => "{at + 1}")
   for at, (place, _) in rated {
-    if place is :mars { unmatched.push("{at + 1}") }
+    if place is :mars { unmatched.push("{@junk.size + at + 1}") }
   }
 
   Outcome { period: @period, percent: tariff.percent, disputes, unmatched }
@@ -137,10 +152,16 @@ fn Model.upload(edit self, script: TestClient, carrier: Carrier, bill: Bill) {
     return
   }
 
+  if bill.seconds.is_empty() and not bill.junk.is_empty() {
+    expect reply.status() == 400 and reply.text_at("field") == "extract"
+    expect since.outgoing_calls("MAIL").is_empty()
+    return
+  }
+
   outcome = bill.outcome(tariff)
   is_new = @outcomes.put((carrier, bill.number), outcome) is none
   expect reply.status() == if is_new { 201 } else { 200 }
-  expect reply.int_at("lines") == bill.seconds.size
+  expect reply.int_at("lines") == bill.junk.size + bill.seconds.size
 
   expect since.outgoing_calls("MAIL").size == 1
   email = last_as_reply(since.outgoing_calls("MAIL {carrier.id}@example.com"))

@@ -112,6 +112,11 @@ pub spec fn is_matched(line: [u8], agreement: Agreement) -> Bool {
   calls.call_on(line) is some(call) and not agreement.has_no_prefix_over(0, call.number)
 }
 
+// Whether any of the lines has a good number and good seconds, even if it has no destination.
+pub spec fn has_any_call(lines: [[u8]]) -> Bool {
+  lines.any(line => calls.call_on(line) is not none)
+}
+
 // Counts the line toward its destination, or else as unmatched, and then returns why.
 pub fn Tally.add_line(edit self, line: [u8]) -> Unmatched? {
   require @lines < max_calls
