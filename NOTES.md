@@ -1,7 +1,7 @@
 # Notes
 
 ## Open questions
-- **Should an extract with no readable line be refused?** Today it's reviewed, so a file in UTF-16 or with semicolons has its whole invoice disputed, and replaces any earlier review.
+None.
 
 ## Rules that must always hold
 1. We dispute only the excess: the invoiced amount less the expected amount times one plus the threshold, rounded down to a cent, and nothing if that's negative.
@@ -13,6 +13,7 @@
 7. The month's sheet and the mail give the same disputes as the saved reviews.
 8. An upload never puts an invoice in a month that hasn't begun, by the server's clock in UTC.
 9. A refused upload changes nothing. The earlier review, its unmatched lines and every sheet stay as they were, and no mail is sent for it.
+10. A file in the wrong format isn't taken for an overcharge. An extract that has lines is only reviewed if one of them can be read as a call.
 
 ## Other rules
 - Rounding down happens once, at the end. The expected amount is exact until then, so a fraction of a cent goes to the partner.
@@ -31,6 +32,7 @@
 - An extract is trusted, and only priced. A call that's listed twice counts twice, the same calls are accepted again under a new invoice number, and nothing checks that a call was made in the invoice's month.
 - An extract has one call on each line, so a header or a blank line is listed as unmatched. Each line is read by itself, so a quoted cell can't go on to the next.
 - An unmatched line's reason is `unreadable` (it doesn't begin with two cells of CSV, or a lone CR divides it), `bad_number` (not digits, after an optional +), `bad_seconds` (not a whole number from 0 to a week) or `no_destination`.
+- An extract is only found to have no call once it has all been read. So a month with no agreement, a line that's too long or too many lines are refused first, each in its own way.
 - The month's sheet shows the reviews as they were when its download began. A download is cut off after an hour.
 - In both sheets, a ' comes before text that a spreadsheet would run as a formula, or would change as it does 007, 1E5 and 2027-01. Numbers such as JAN-27 stay unmarked, though Excel shows them as dates.
 - Every upload is mailed, whether it's accepted or disputed, unless it's replaced before its mail goes. A mail may arrive twice. `notified_at` says when the relay took it.

@@ -40,7 +40,11 @@ The partner sends an invoice. Its mobile calls should cost 10.00, and 10.20 is a
 
 The three fields come before the file. Each line of the extract is CSV: the number called, with its country code, then the whole seconds, then anything else. It has no header. The reply is the review, with 201 for a new number and 200 for one that's replaced.
 
-An upload whose month hasn't begun, by the server's clock in UTC, gets 400 with the field `month`. The current month is allowed. A refused upload changes nothing, and isn't mailed.
+An upload whose month hasn't begun, by the server's clock in UTC, gets 400 with the field `month`. The current month is allowed.
+
+An extract gets 400 with the field `extract` if it has at least one line, and every line is `unreadable`, `bad_number` or `bad_seconds`. That's what happens to a file in UTF-16, or one with semicolons, tabs or lines that end in CR alone, since no other format is guessed at. One line with a good number and good seconds is enough for a review, even if it has no destination. A file of no bytes is reviewed as having no calls.
+
+A refused upload changes nothing, and isn't mailed.
 
 ### When a member of staff leaves
 
@@ -78,6 +82,7 @@ The proofs take Stet's libraries at their word, including the store and its keys
 |-|-|
 | An upload is reviewed under its partner's latest agreement that begins in or before its month, with that agreement's prices and threshold. | Reading the form and its fields, and handing the finished review to the store, are only tested. |
 | Each line of the extract counts once, wherever the chunks end. A call and its seconds go to the destination with the longest prefix of its number, and to no other. Any other line is unmatched, so matched plus unmatched is the number of lines in the extract. | Reading a line's number and seconds is only tested. |
+| An extract is only reviewed if it's empty or one of its lines is a call, and that check refuses no other extract. | Reading a line's number and seconds, the 400 and its message, and that a refusal changes nothing are only tested. |
 | The list of unmatched lines gets a row for each one, with its number and text, and for no other line. | The reason, writing the CSV, and saving and sending the file are only tested. |
 | A review has each destination that was called or charged for once, with its own calls, seconds, price and charges. Its disputed amount is exactly the spec's formula, and never cuts into the agreed price of its calls. | The JSON that shows a review is only tested. |
 | A review's totals are the sums of its destinations, its invoiced total is the sum of the charges, and the total disputed is never more than that. | |

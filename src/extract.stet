@@ -27,6 +27,7 @@ pub spec fn received() -> [u8] {
 }
 
 // Adds each line of `source` to the tally, and passes `add` a CSV sheet of the unmatched ones.
+// It refuses an extract that has lines but no call.
 pub fn rate(
   agreement: Agreement,
   source: fn() -> List<u8>? fails error.Error,
@@ -90,6 +91,11 @@ pub fn rate(
     == if line.is_empty() { ended_lines(ended) } else { ended_lines(ended) + [line] }
   if not line.is_empty() { rate_line(edit tally, line, edit sheet, add) }
   prove tally.counts(lines_of(so_far))
+  prove tally.has_call == rating.has_any_call(lines_of(so_far)) by {
+    unfold tally.counts(lines_of(so_far))
+  }
+
+  check_has_call(tally)
   flush(edit sheet, add)
   tally
 }
@@ -101,6 +107,21 @@ fn check_size(line_bytes: Int, tally: Tally) {
   if line_bytes <= max_line_bytes { return }
   too_long = error.bad_request("line {tally.lines + 1} is over {max_line_bytes} bytes")
   fail error.with_field(too_long, "extract")
+}
+
+fn check_has_call(tally: Tally) {
+  claim succeeds == (tally.lines == 0 or tally.has_call)
+
+  // An extract that's empty, or has even one call, is never refused here.
+  claim every lines: List<List<u8>> {
+    if tally.counts(lines) { succeeds == (lines.is_empty() or rating.has_any_call(lines)) }
+  }
+
+  if tally.lines == 0 or tally.has_call { return }
+  no_call = error.bad_request(
+    "no line could be read as a call. Each should be the number called, a comma and the whole seconds, as in 442071234567,60, in UTF-8 and ending in LF or CR LF"
+  )
+  fail error.with_field(no_call, "extract")
 }
 
 fn rate_line(

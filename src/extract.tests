@@ -79,7 +79,7 @@ table Piece | text: Str {
   lf        | "\n"
 }
 
-// None of these lines is a call, so the sheet shows them all.
+// Only the first line is a call, so the sheet shows all the others.
 test "the lines are those that std's reader finds" (pieces: List<Piece>, chunk_size: ChunkSize) {
   text = pieces.map(piece => piece.text).join("")
   var reader = streams.LineReader.new(max_line_bytes), at: Size = 0, expected = List<Text>()
@@ -87,7 +87,7 @@ test "the lines are those that std's reader finds" (pieces: List<Piece>, chunk_s
     expected.push(reader.line().utf8_lossy())
   }
 
-  (_, rows) = rate_in_chunks(text, chunk_size)
+  (_, rows) = rate_in_chunks("44,1\n{text}", chunk_size)
   expect rows.map(row => row[2].replace("'", "")) == expected
 }
 

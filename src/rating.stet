@@ -21,6 +21,7 @@ pub type Tally {
   pub readonly traffic: List<Traffic>,
   pub readonly unmatched: CallCount = 0,
   pub readonly lines: CallCount = 0,
+  pub readonly has_call: Bool = false,  // Whether any line was read as a call, matched or not.
   by_prefix: Map<Text, Size>,
 }
   claim @traffic.sum(each => each.calls) + @unmatched == @lines
@@ -37,6 +38,7 @@ pub spec fn Tally.counts(self, lines: [[u8]]) -> Bool {
   opaque
 
   @lines == lines.size
+    and @has_call == has_any_call(lines)
     and @unmatched == lines.count(line => not is_matched(line, @agreement))
     and every at, traffic in @traffic {
       traffic.calls == lines.count(line => counts_toward(line, @agreement, at))
@@ -114,7 +116,7 @@ pub spec fn is_matched(line: [u8], agreement: Agreement) -> Bool {
 
 // Whether any of the lines has a good number and good seconds, even if it has no destination.
 pub spec fn has_any_call(lines: [[u8]]) -> Bool {
-  lines.any(line => calls.call_on(line) is not none)
+  lines.count(line => calls.call_on(line) is not none) > 0
 }
 
 // Counts the line toward its destination, or else as unmatched, and then returns why.
@@ -131,6 +133,7 @@ pub fn Tally.add_line(edit self, line: [u8]) -> Unmatched? {
       and @traffic[at].seconds == (old @traffic)[at].seconds + seconds_toward(line, @agreement, at)
   }
 
+  claim @has_call == (old @has_call or calls.call_on(line) is not none)
   claim (result is none) == is_matched(line, @agreement)
   claim if result is none {
     @unmatched == old @unmatched
@@ -139,6 +142,7 @@ pub fn Tally.add_line(edit self, line: [u8]) -> Unmatched? {
   }
 
   call = calls.read_call(line) catch reason { return @add_unmatched(reason) }
+  @has_call = true
   at = @destination_of(call.number) else return @add_unmatched(:no_destination)
   @add_call(at, call.seconds)
   none

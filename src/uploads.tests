@@ -318,7 +318,7 @@ test "an extract in the wrong format is refused, and leaves the earlier review" 
       reply = send_form(acme, "acme", parts)
       expect is_refused_for("extract", reply)
       expect reply.text_at("message")
-        == "no line could be read as a call. Each should be the number called, a comma and the whole seconds, as in 442071234567,60, in UTF-8 and ending in LF or CR LF"
+        == "extract: no line could be read as a call. Each should be the number called, a comma and the whole seconds, as in 442071234567,60, in UTF-8 and ending in LF or CR LF"
     }
 
     expect good.int_at("revision") == 2 and good.json_at("disputed") == "4.80"
