@@ -13,7 +13,7 @@ None.
 7. The month's sheet and the mail give the same disputes as the saved reviews.
 8. An upload never puts an invoice in a month that hasn't begun, by the server's clock in UTC.
 9. A refused upload changes nothing. The earlier review, its unmatched lines and every sheet stay as they were, and no mail is sent for it.
-10. A file in the wrong format isn't taken for an overcharge. An extract that has lines is only reviewed if one of them can be read as a call.
+10. An extract that has lines is only reviewed if one of them can be read as a call, so an invoice is never disputed for a file that we couldn't read at all.
 
 ## Other rules
 - Rounding down happens once, at the end. The expected amount is exact until then, so a fraction of a cent goes to the partner.

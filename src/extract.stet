@@ -38,7 +38,7 @@ pub fn rate(
     result.agreement == agreement and result.counts(lines_of(received()))
   }
 
-  // A file in another format is never taken for an invoice that had no calls.
+  // A file that couldn't be read at all is never taken for an invoice that had no calls.
   claim if succeeds {
     result.lines == 0 or rating.has_any_call(lines_of(received()))
   }
