@@ -14,6 +14,10 @@ None.
 8. An upload never puts an invoice in a month that hasn't begun, by the server's clock in UTC.
 9. A refused upload changes nothing. The earlier review, its unmatched lines and every sheet stay as they were, and no mail is sent for it.
 10. An extract that has lines is only reviewed if one of them can be read as a call, so an invoice is never disputed for a file that we couldn't read at all.
+11. With dated calls, no call counts twice, whether in one invoice or in two of a partner's, even if they're sent at the same moment. So no two of its invoices have spans that share a second.
+12. With dated calls, no call counts outside its own month, or if it starts after its upload began.
+13. A review's counts by reason add up to its unmatched lines, and agree with their list.
+14. Without dated calls, a line's third cell and other invoices' spans make no difference to a review, its mail or the sheet.
 
 ## Other rules
 - Rounding down happens once, at the end. The expected amount is exact until then, so a fraction of a cent goes to the partner.
@@ -29,9 +33,15 @@ None.
 - A month that has begun but has no agreement gets 409, and so does an upload whose agreement changes while it's being read.
 - Changing an agreement doesn't change saved reviews. The partner has to send the invoice again.
 - An agreement can't repeat a name or a prefix.
-- An extract is trusted, and only priced. A call that's listed twice counts twice, the same calls are accepted again under a new invoice number, and nothing checks that a call was made in the invoice's month.
+- Without dated calls, an extract is trusted, and only priced. A call that's listed twice counts twice, the same calls are accepted again under a new invoice number, and nothing checks that a call was made in the invoice's month.
 - An extract has one call on each line, so a header or a blank line is listed as unmatched. Each line is read by itself, so a quoted cell can't go on to the next.
-- An unmatched line's reason is `unreadable` (it doesn't begin with two cells of CSV, or a lone CR divides it), `bad_number` (not digits, after an optional +), `bad_seconds` (not a whole number from 0 to a week) or `no_destination`.
+- An unmatched line's reason is `unreadable` (it doesn't begin with two cells of CSV, or a lone CR divides it), `bad_number` (not digits, after an optional +), `bad_seconds` (not a whole number from 0 to a week) or `no_destination`. README.md has the further reasons for dated calls.
+- A start is quoted as CSV has it, like the other cells, so any spaces go inside its quotes. If only the third cell isn't CSV, the line is `bad_time`. So is a leap second, or 24:00:00.
+- An upload begins when the server takes up its request, before any of its form is read.
+- A duplicate has to be in order too, so a call that's repeated after a later one gets the upload refused. Lines that are unmatched for any other reason may be anywhere.
+- A review lists its reasons in the order in which they first occurred.
+- An upload without dated calls may replace an invoice that had them, and that frees its span.
+- Overlap is checked as an upload is saved: after a change of agreement, and before the limits on a partner's invoices. Of several invoices that overlap it, the message names the first by number.
 - An extract is only found to have no call once it has all been read. So a month with no agreement, a line that's too long or too many lines are refused first, each in its own way.
 - The month's sheet shows the reviews as they were when its download began. A download is cut off after an hour.
 - In both sheets, a ' comes before text that a spreadsheet would run as a formula, or would change as it does 007, 1E5 and 2027-01. Numbers such as JAN-27 stay unmarked, though Excel shows them as dates.
