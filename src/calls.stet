@@ -1,40 +1,57 @@
-// Reads one line of an extract: the number that was called, the call's seconds, and then any other
-// cells, which are ignored.
+// Reads one line of an extract: the number that was called, the call's seconds and, with dated
+// calls, its start. Any other cells are ignored.
 import csv
+import time { Date, TimeOfDay }
 import ./terms
 import ./variance { max_call_seconds }
 
+const max_dated_number_digits = 20
+
 pub type CallSeconds = Int where 0 <= it <= max_call_seconds
 
-// `number` is only digits, and begins with the country code.
-pub data Call { number: Text, seconds: CallSeconds }
+// `number` is only digits, and begins with the country code. Only a dated call has a `start`.
+pub data Call { number: Text, seconds: CallSeconds, start: Moment? = none }
 
 // Why a line doesn't count toward any destination.
-pub type Unmatched = unreadable | bad_number | bad_seconds | no_destination
+pub type Unmatched = unreadable | bad_number | bad_seconds | bad_time | no_destination
 
-pub fn read_call(line: [u8]) -> Call fails Unmatched {
-  text = without_ignored_cells(line.trim_end()).utf8_lossy()
+pub fn read_call(line: [u8], is_dated: Bool = false) -> Call fails Unmatched {
+  claim if succeeds { (result.start is not none) == is_dated }
+
+  if not is_dated { return read_cells(line, is_dated, wanted: 2) }
+
+  // A third cell that isn't CSV is a bad start, and doesn't make the first two unreadable.
+  read_cells(line, is_dated, wanted: 3) catch :unreadable { read_cells(line, is_dated, wanted: 2) }
+}
+
+fn read_cells(line: [u8], is_dated: Bool, wanted: Size) -> Call fails Unmatched {
+  text = without_ignored_cells(line.trim_end(), wanted).utf8_lossy()
   var cells = csv.reader(text, ',')
   has_row = cells.next() catch _ { fail Unmatched.unreadable }
   if not has_row or cells.row.size < 2 { fail Unmatched.unreadable }
 
   number = cells.row[0].trim().trim_prefix("+")
   if not terms.is_digits(number) { fail Unmatched.bad_number }
+  if is_dated and number.size > max_dated_number_digits { fail Unmatched.bad_number }
   seconds = read_seconds(cells.row[1].trim()) else fail Unmatched.bad_seconds
-  Call { number, seconds }
+  if not is_dated { return Call { number, seconds } }
+
+  cell = cells.row.get(2) else fail Unmatched.bad_time
+  start = read_start(cell.trim()) else fail Unmatched.bad_time
+  Call { number, seconds, start }
 }
 
 // The ignored cells may be in any encoding, and needn't be CSV. But what follows a CR may be
 // another call, so a line that has one is kept whole, and the reader refuses it unless the CR is in
 // quotes.
-fn without_ignored_cells(line: [u8]) -> [u8] {
+fn without_ignored_cells(line: [u8], wanted: Size) -> [u8] {
   if line.has('\r') { return line }
-  var is_quoted = false, is_second_cell = false
+  var is_quoted = false, ended = 0
   for at, byte in line {
     if byte == '"' { is_quoted = not is_quoted }
     if byte != ',' or is_quoted { continue }
-    if is_second_cell { return line[..at] }
-    is_second_cell = true
+    ended += 1
+    if ended == wanted { return line[..at] }
   }
 
   line
@@ -50,3 +67,12 @@ fn try_read_call(line: [u8]) -> Call? {
 }
 
 fn read_seconds(cell: Str) -> CallSeconds? { CallSeconds.of(try cell.to_int()) }
+
+// Reads 2026-12-31T23:59:59Z or 2026-12-31 23:59:59. `time.parse` would take other forms too.
+fn read_start(cell: [u8]) -> Moment? {
+  is_with_t = cell.size == 20 and cell[10] == 'T' and cell[19] == 'Z'
+  is_with_space = cell.size == 19 and cell[10] == ' '
+  if not is_with_t and not is_with_space { return none }
+  date = try Date.parse(cell[..10])
+  date.at(try TimeOfDay.parse(cell[11..19]))
+}

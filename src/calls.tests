@@ -88,3 +88,76 @@ test "a call's number and seconds are read as they were written" (
 test "a call may last from no time to a week" {
   expect read_call("44,0").seconds == 0 and read_call("44,604800").seconds == 604_800
 }
+
+const new_years_eve = Moment.from_seconds(1_798_761_599)  // 2026-12-31T23:59:59Z
+
+test "a dated call is read however its start is dressed" {
+  start = each("2026-12-31T23:59:59Z", "2026-12-31 23:59:59")
+  cell = each(start, " {start} ", "\"{start}\"", "\" {start} \"")
+  ending = each("", "\r", ",a", `,19" rack`, ",\"a\rb\"")
+  expect read_call("+4420,060,{cell}{ending}", true)
+    == Call { number: "4420", seconds: 60, start: new_years_eve }
+}
+
+test "a start that's missing, in another form or doesn't exist is a bad time" {
+  expect read_call(each("44,60", "44,60,", "44,60,,2026-12-31 23:59:59"), true) fails :bad_time
+  start = each(
+    "2026-12-31",
+    "2026-12-31T23:59:59",
+    "2026-12-31 23:59:59Z",
+    "2026-12-31t23:59:59z",
+    "2026-12-31T23:59Z",
+    "2026-12-31T23:59:59.000Z",
+    "2026-12-31T23:59:59+00:00",
+    "2026-12-31  3:59:59",
+    "2026-12-31 23:59.59",
+    "2026/12/31 23:59:59",
+    "2027-02-29 00:00:00",
+    "2026-12-31 24:00:00",
+    "2026-12-31 23:59:60",
+    "1798761599",
+    `"2026-12-31 23:59:59`,
+    `19" rack`,
+  )
+  expect read_call("44,60,{start}", true) fails :bad_time
+}
+
+test "only a dated call's number is limited to 20 digits" {
+  (longest, start) = ("4".repeat(20), "2026-12-31 23:59:59")
+  expect read_call("+{longest},60,{start}", true).number == longest
+  expect read_call("{longest}4,{each("60", "soon")},{each(start, "\"")}", true) fails :bad_number
+  expect read_call("{longest}4,60").number == "{longest}4"
+}
+
+fn fault_of(line: [u8], is_dated: Bool) -> Unmatched? {
+  _ = read_call(line, is_dated) catch reason { return reason }
+  none
+}
+
+test "a line's other faults come before a bad time" (marks: List<Mark>) {
+  line = each("", "44", "44,", "44,60", "44,60,") + marks.map(mark => mark.text).join("")
+  expect fault_of(line, true) == (fault_of(line, false) else :bad_time)
+}
+
+test "a start is read as it was written" (
+  date: Date,
+  hour: time.Hour,
+  second: time.MinuteOrSecond,
+) {
+  clock = "{hour.zero_pad(2)}:07:{second.zero_pad(2)}"
+  expect read_call("44,60,{date}{each("T{clock}Z", " {clock}")}", true).start
+    == date.start_of_day() + Duration.from_seconds(hour * 3_600 + 7 * 60 + second)
+}
+
+type StartPosition = Int where 0 <= it < 19
+
+test "a start with any byte changed is only read if it's still a time" (
+  at: StartPosition,
+  byte: u8,
+) {
+  var cell = copy "2026-12-31 23:59:59".bytes
+  cell[at] = byte
+  if read_start(cell) is some(start) {
+    expect time.format(start)[..19].replace("T", " ") == cell.utf8_lossy()
+  }
+}
