@@ -1,5 +1,5 @@
 import server/scenarios
-import ./scenes { details_of, signed_in, usual_agreement, with_server }
+import ./scenes { dated_agreement, details_of, signed_in, usual_agreement, with_server }
 
 test "finance saves, reads and removes an agreement" with scenarios {
   with_server(() => {
@@ -11,6 +11,10 @@ test "finance saves, reads and removes an agreement" with scenarios {
     expect finance.put(path, usual_agreement).status() == 204
     expect finance.get("/partners/acme/agreements").json_at("months") == `["2027-01"]`
     expect finance.get(path).json_at("destinations.1.price_per_minute") == "0.100000"
+    expect finance.get(path).json_at("dated_calls") == "false"
+
+    expect finance.put(path, dated_agreement).status() == 204
+    expect finance.get(path).json_at("dated_calls") == "true"
 
     expect finance.delete(path).status() == 204
     expect finance.get(path).status() == 404
@@ -30,6 +34,7 @@ test "an agreement that's ambiguous or out of range is refused" with scenarios {
       ("0.10", "-0.10"),
       ("0.10", "0.1000001"),
       (`"threshold_percent":2`, `"threshold_percent":-1`),
+      (`"threshold_percent":2`, `"threshold_percent":2,"dated_calls":"yes"`),
     ]
 
     for (right, wrong) in mistakes {

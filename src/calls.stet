@@ -13,7 +13,14 @@ pub type CallSeconds = Int where 0 <= it <= max_call_seconds
 pub data Call { number: Text, seconds: CallSeconds, start: Moment? = none }
 
 // Why a line doesn't count toward any destination.
-pub type Unmatched = unreadable | bad_number | bad_seconds | bad_time | no_destination
+pub type Unmatched =
+  | unreadable
+  | bad_number
+  | bad_seconds
+  | bad_time
+  | outside_month
+  | in_future
+  | no_destination
 
 pub fn read_call(line: [u8], is_dated: Bool = false) -> Call fails Unmatched {
   claim if succeeds { (result.start is not none) == is_dated }
@@ -58,12 +65,12 @@ fn without_ignored_cells(line: [u8], wanted: Size) -> [u8] {
 }
 
 // The call that `read_call` finds, for claims. Their lists can be longer than any that code holds.
-pub spec fn call_on(line: [u8]) -> Call? {
-  if line.size <= Size.max_items() { try_read_call(line) } else { none }
+pub spec fn call_on(line: [u8], is_dated: Bool) -> Call? {
+  if line.size <= Size.max_items() { try_read_call(line, is_dated) } else { none }
 }
 
-fn try_read_call(line: [u8]) -> Call? {
-  read_call(line) catch _ { return none }
+fn try_read_call(line: [u8], is_dated: Bool) -> Call? {
+  read_call(line, is_dated) catch _ { return none }
 }
 
 fn read_seconds(cell: Str) -> CallSeconds? { CallSeconds.of(try cell.to_int()) }

@@ -2,8 +2,9 @@
 // itself, since streams.LineReader's claims don't say which lines it returns.
 import csv
 import error
-import ./rating { Tally, is_matched }
+import ./rating { Tally }
 import ./terms { Agreement }
+import ./timeline { Window }
 import ./variance { max_calls }
 
 pub const max_line_bytes = 1 << 16  // This includes the line's ending.
@@ -30,17 +31,20 @@ pub spec fn received() -> [u8] {
 // It refuses an extract that has lines but no call.
 pub fn rate(
   agreement: Agreement,
+  window: Window,
   source: fn() -> List<u8>? fails error.Error,
   add: fn([u8]) fails error.Error,
 ) -> Tally {
   claim if succeeds { last next_chunk returned none }
   claim if succeeds {
-    result.agreement == agreement and result.counts(lines_of(received()))
+    result.agreement == agreement
+      and result.window == window
+      and result.counts(lines_of(received()))
   }
 
   // A file that couldn't be read at all is never taken for an invoice that had no calls.
   claim if succeeds {
-    result.lines == 0 or rating.has_any_call(lines_of(received()))
+    result.lines == 0 or rating.has_any_call(lines_of(received()), agreement)
   }
 
   // The sheet has its header and a row for each unmatched line, and all of it is passed on.
@@ -51,7 +55,7 @@ pub fn rate(
 
   claim if succeeds { flush never failed }
 
-  var tally = Tally.new(agreement)
+  var tally = Tally.new(agreement, window)
   var sheet = csv.Writer.for_people(',', [:general, :words, :words])
   add("\u{feff}")  // Without this mark, Excel doesn't read the sheet as UTF-8.
   sheet.write_row(["line", "reason", "record"])
@@ -62,7 +66,9 @@ pub fn rate(
   while next_chunk(source) is some(chunk) {
     invariant received() == so_far
     invariant csv.Writer.write_row.calls.size == 1 + tally.unmatched and flush never failed
-    invariant tally.agreement == agreement and tally.counts(ended_lines(ended))
+    invariant tally.agreement == agreement
+      and tally.window == window
+      and tally.counts(ended_lines(ended))
     invariant not line.has('\n') and so_far.parts('\n') == ended + [line]
 
     proof parts_continue(so_far, chunk, ended, line)
@@ -70,7 +76,9 @@ pub fn rate(
     var rest = chunk[..]
     while rest.cut('\n') is (end, some(after)) {
       invariant csv.Writer.write_row.calls.size == 1 + tally.unmatched and flush never failed
-      invariant tally.agreement == agreement and tally.counts(ended_lines(ended))
+      invariant tally.agreement == agreement
+        and tally.window == window
+        and tally.counts(ended_lines(ended))
       invariant not line.has('\n') and so_far.parts('\n') == ended + (line + rest).parts('\n')
 
       proof parts_join(line + end, '\n', after)
@@ -91,7 +99,7 @@ pub fn rate(
     == if line.is_empty() { ended_lines(ended) } else { ended_lines(ended) + [line] }
   if not line.is_empty() { rate_line(edit tally, line, edit sheet, add) }
   prove tally.counts(lines_of(so_far))
-  prove tally.has_call == rating.has_any_call(lines_of(so_far)) by {
+  prove tally.has_call == rating.has_any_call(lines_of(so_far), agreement) by {
     unfold tally.counts(lines_of(so_far))
   }
 
@@ -114,12 +122,20 @@ fn check_has_call(tally: Tally) {
 
   // An extract that's empty, or has even one call, is never refused here.
   claim every lines: List<List<u8>> {
-    if tally.counts(lines) { succeeds == (lines.is_empty() or rating.has_any_call(lines)) }
+    if tally.counts(lines) {
+      succeeds == (lines.is_empty() or rating.has_any_call(lines, tally.agreement))
+    }
   }
 
   if tally.lines == 0 or tally.has_call { return }
+  form: error.Sentence = if tally.is_dated {
+    "the number called, the whole seconds and the start in UTC, with commas between them, as in 442071234567,60,2026-12-31T23:59:59Z"
+  } else {
+    "the number called, a comma and the whole seconds, as in 442071234567,60"
+  }
+
   no_call = error.bad_request(
-    "no line could be read as a call. Each should be the number called, a comma and the whole seconds, as in 442071234567,60, in UTF-8 and ending in LF or CR LF"
+    "no line could be read as a call. Each should be {form}, in UTF-8 and ending in LF or CR LF"
   )
   fail error.with_field(no_call, "extract")
 }
@@ -130,14 +146,14 @@ fn rate_line(
   edit sheet: csv.Writer,
   add: fn([u8]) fails error.Error,
 ) {
-  claim tally.agreement == old tally.agreement
+  claim tally.agreement == old tally.agreement and tally.window == old tally.window
   claim every earlier: List<List<u8>> {
     if succeeds and (old tally).counts(earlier) { tally.counts(earlier + [line]) }
   }
 
   // A line is listed just when it's unmatched, under its own number and with its own text.
   claim if succeeds {
-    csv.Writer.write_row.calls.size == Int(not is_matched(line, tally.agreement))
+    csv.Writer.write_row.calls.size == Int((old tally).next_match(line) is none)
   }
 
   claim if succeeds {

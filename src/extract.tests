@@ -1,4 +1,5 @@
 import streams
+import ./scenes { december }
 import ./terms { Agreement, Destination }
 
 const agreement = Agreement {
@@ -11,6 +12,7 @@ fn rate_in_chunks(text: Str, chunk_size: Int) -> (Tally, List<List<Text>>) {
   var written = List<u8>(), at = 0
   tally = rate(
     agreement,
+    december,
     () => {
       if at == text.size { return none }
       chunk = copy text.bytes[at..min(at + chunk_size, text.size)]
@@ -105,6 +107,7 @@ test "a line that never ends is refused as soon as it's too long" {
   var chunks = 0
   expect rate(
     agreement,
+    december,
     () => {
       chunks += 1
       List.filled(1_024, u8('x'))

@@ -6,7 +6,7 @@ import server/scenarios {
 }
 import ./rating { Tally }
 import ./terms { Agreement }
-import ./scenes { Upload, add_partner, details_of, send_invoice, signed_in, with_server }
+import ./scenes { Upload, add_partner, december, details_of, send_invoice, signed_in, with_server }
 
 const fair = Upload { charges: `[{"destination":"UK","amount":2}]` }
 
@@ -110,7 +110,7 @@ test "a notice is tried for 30 days, and after that when the partner is saved" w
 
 test "a revision isn't marked as mailed by an earlier one's notice" {
   var state = State {}, tx = saved_state.fake_tx("", Moment.epoch())
-  review = Review.new([], Tally.new(Agreement { threshold_percent: 0, destinations: [] }))
+  review = Review.new([], Tally.new(Agreement { threshold_percent: 0, destinations: [] }, december))
   month = YearMonth { year: 2027, month: 1 }
   for _ in 0..2 {
     _ = state.save_invoice("acme", "A", month, review, attachments.fake_file(), tx.now)

@@ -1,6 +1,7 @@
 // Adds up an extract's calls by destination, a line at a time.
-import ./calls { CallSeconds, Unmatched }
+import ./calls { Call, CallSeconds, Unmatched }
 import ./terms { Agreement, Destination, DestinationName, Percent, Price, max_prefix_digits }
+import ./timeline { Window }
 import ./variance { max_call_seconds, max_calls }
 
 pub type CallCount = Int where 0 <= it <= max_calls
@@ -18,6 +19,8 @@ pub data Traffic {
 pub type Tally {
   pub readonly agreement: ProofOnly<Agreement>,
   pub readonly threshold_percent: Percent,
+  pub readonly is_dated: Bool,
+  pub readonly window: Window,
   pub readonly traffic: List<Traffic>,
   pub readonly unmatched: CallCount = 0,
   pub readonly lines: CallCount = 0,
@@ -25,7 +28,7 @@ pub type Tally {
   by_prefix: Map<Text, Size>,
 }
   claim @traffic.sum(each => each.calls) + @unmatched == @lines
-  claim @threshold_percent == @agreement.threshold_percent
+  claim @threshold_percent == @agreement.threshold_percent and @is_dated == @agreement.dated_calls
   claim @traffic.size == @agreement.destinations.size
     and every at, destination in @agreement.destinations {
       @traffic[at].name == destination.name
@@ -37,12 +40,13 @@ pub type Tally {
 pub spec fn Tally.counts(self, lines: [[u8]]) -> Bool {
   opaque
 
+  matched = lines.filter_map(line => match_on(line, @agreement, @window))
   @lines == lines.size
-    and @has_call == has_any_call(lines)
-    and @unmatched == lines.count(line => not is_matched(line, @agreement))
+    and @has_call == has_any_call(lines, @agreement)
+    and @unmatched == lines.size - matched.size
     and every at, traffic in @traffic {
-      traffic.calls == lines.count(line => counts_toward(line, @agreement, at))
-        and traffic.seconds == lines.sum(line => seconds_toward(line, @agreement, at))
+      traffic.calls == matched.count(call => counts_toward(call, @agreement, at))
+        and traffic.seconds == matched.sum(call => seconds_toward(call, @agreement, at))
     }
 }
 
@@ -58,8 +62,9 @@ spec fn is_index_of(by_prefix: Map<Text, Size>, destinations: [Destination]) -> 
   has_all and has_no_others
 }
 
-pub fn Tally.new(agreement: Agreement) -> Tally {
-  claim result.lines == 0 and result.agreement == agreement and result.counts([])
+pub fn Tally.new(agreement: Agreement, window: Window) -> Tally {
+  claim result.agreement == agreement and result.window == window
+  claim result.lines == 0 and result.counts([])
 
   traffic = agreement.destinations.map(destination => {
     Traffic { name: destination.name, price_per_minute: destination.price_per_minute }
@@ -68,6 +73,8 @@ pub fn Tally.new(agreement: Agreement) -> Tally {
   Tally {
     agreement: proof_only(agreement),
     threshold_percent: agreement.threshold_percent,
+    is_dated: agreement.dated_calls,
+    window,
     traffic,
     by_prefix: index(agreement.destinations),
   }
@@ -100,23 +107,30 @@ fn index(destinations: [Destination]) -> Map<Text, Size> {
   by_prefix
 }
 
-// Whether the line is a call, and the destination at `at` has the longest prefix of its number.
-pub spec fn counts_toward(line: [u8], agreement: Agreement, at: Int) -> Bool {
-  calls.call_on(line) is some(call) and agreement.is_destination_of(at, call.number)
+// Whether there's a call, and the destination at `at` has the longest prefix of its number.
+pub spec fn counts_toward(matched: Call?, agreement: Agreement, at: Int) -> Bool {
+  matched is some(call) and agreement.is_destination_of(at, call.number)
 }
 
-pub spec fn seconds_toward(line: [u8], agreement: Agreement, at: Int) -> Int {
-  if counts_toward(line, agreement, at) { calls.call_on(line)?.seconds else 0 } else { 0 }
+pub spec fn seconds_toward(matched: Call?, agreement: Agreement, at: Int) -> Int {
+  if counts_toward(matched, agreement, at) { matched?.seconds else 0 } else { 0 }
 }
 
-// Whether the line is a call whose number begins with any of the agreement's prefixes.
-pub spec fn is_matched(line: [u8], agreement: Agreement) -> Bool {
-  calls.call_on(line) is some(call) and not agreement.has_no_prefix_over(0, call.number)
+// The line's call, if its number begins with any of the agreement's prefixes. A dated call also has
+// to start in the window.
+pub spec fn match_on(line: [u8], agreement: Agreement, window: Window) -> Call? {
+  call = try calls.call_on(line, agreement.dated_calls)
+  if agreement.has_no_prefix_over(0, call.number) { return none }
+  if not agreement.dated_calls { return call }
+  if window.has(try call.start) { call } else { none }
 }
 
-// Whether any of the lines has a good number and good seconds, even if it has no destination.
-pub spec fn has_any_call(lines: [[u8]]) -> Bool {
-  lines.count(line => calls.call_on(line) is not none) > 0
+// The call that would be matched if this were the next line.
+pub spec fn Tally.next_match(self, line: [u8]) -> Call? { match_on(line, @agreement, @window) }
+
+// Whether any of the lines can be read as a call, even one that isn't matched.
+pub spec fn has_any_call(lines: [[u8]], agreement: Agreement) -> Bool {
+  lines.count(line => calls.call_on(line, agreement.dated_calls) is not none) > 0
 }
 
 // Counts the line toward its destination, or else as unmatched, and then returns why.
@@ -125,24 +139,30 @@ pub fn Tally.add_line(edit self, line: [u8]) -> Unmatched? {
   claim @lines == old @lines + 1
   claim @traffic.size == (old @traffic).size
     and every at in 0..@traffic.size { @traffic[at].calls >= (old @traffic)[at].calls }
-  claim @agreement == old @agreement
+  claim @agreement == old @agreement and @window == old @window
 
   // The call and its seconds go to the destination with the longest prefix, and to no other.
   claim every at in 0..@traffic.size {
-    @traffic[at].calls == (old @traffic)[at].calls + Int(counts_toward(line, @agreement, at))
-      and @traffic[at].seconds == (old @traffic)[at].seconds + seconds_toward(line, @agreement, at)
+    matched = (old self).next_match(line)
+    @traffic[at].calls == (old @traffic)[at].calls + Int(counts_toward(matched, @agreement, at))
+      and @traffic[at].seconds
+        == (old @traffic)[at].seconds + seconds_toward(matched, @agreement, at)
   }
 
-  claim @has_call == (old @has_call or calls.call_on(line) is not none)
-  claim (result is none) == is_matched(line, @agreement)
+  claim @has_call == (old @has_call or calls.call_on(line, @is_dated) is not none)
+  claim (result is none) == ((old self).next_match(line) is not none)
   claim if result is none {
     @unmatched == old @unmatched
   } else {
     @unmatched == old @unmatched + 1 and @traffic == old @traffic
   }
 
-  call = calls.read_call(line) catch reason { return @add_unmatched(reason) }
+  call = calls.read_call(line, @is_dated) catch reason { return @add_unmatched(reason) }
   @has_call = true
+  if call.start is some(start) and @window.fault(start) is some(reason) {
+    return @add_unmatched(reason)
+  }
+
   at = @destination_of(call.number) else return @add_unmatched(:no_destination)
   @add_call(at, call.seconds)
   none

@@ -1,3 +1,4 @@
+import ./scenes { december }
 import ./terms { Destination }
 
 fn agreement_of(prefixes: [Text]) -> Agreement {
@@ -9,7 +10,7 @@ fn agreement_of(prefixes: [Text]) -> Agreement {
 }
 
 test "a call counts toward the longest prefix of its number" {
-  var tally = Tally.new(agreement_of(["447", "44", "447123456789012"]))
+  var tally = Tally.new(agreement_of(["447", "44", "447123456789012"]), december)
   for line in ["447700,60", "447,1", "4420,30", "4471234567890129,0"] {
     expect tally.add_line(line) is none
   }
@@ -18,7 +19,7 @@ test "a call counts toward the longest prefix of its number" {
 }
 
 test "a line with no destination, or no call, is unmatched" {
-  var tally = Tally.new(agreement_of(["44"]))
+  var tally = Tally.new(agreement_of(["44"]), december)
   expect tally.add_line("4,60") == :no_destination
   expect tally.add_line("44,soon") == :bad_seconds
   expect tally.unmatched == 2 and tally.lines == 2 and tally.traffic[0].calls == 0
@@ -36,7 +37,7 @@ test "a tally agrees with a search of every prefix" (
   made: List<(Digits, CallSeconds)>,
 ) {
   prefixes = Set.of(codes.map(spell)).keys()
-  var tally = Tally.new(agreement_of(prefixes))
+  var tally = Tally.new(agreement_of(prefixes), december)
   for (number, seconds) in made { _ = tally.add_line("{spell(number)},{seconds}") }
 
   for at, prefix in prefixes {

@@ -1,3 +1,4 @@
+import ./scenes { december }
 import ./terms { Agreement, Destination }
 
 const agreement = Agreement {
@@ -10,7 +11,7 @@ const agreement = Agreement {
 }
 
 fn review_of(charged: [(Str, Amount)], lines: [Str]) -> Review {
-  var tally = Tally.new(agreement)
+  var tally = Tally.new(agreement, december)
   for line in lines { _ = tally.add_line(line) }
   charges = charged.map(((destination, amount)) => Charge { destination, amount })
   Review.new(charges, tally)

@@ -1,9 +1,10 @@
 // Helpers for the tests that run the real server on a simulated network, disk and clock.
 import json
 import multipart
-import time
+import time { YearMonth }
 import server/scenarios { Reply, TestClient, anonymous, as_user }
 import ./main
+import ./timeline { Window }
 
 pub fn usual_settings() -> List<Text> {
   [
@@ -37,6 +38,9 @@ pub const usual_agreement = """
     \{"name":"UK mobile","prefixes":["447"],"price_per_minute":0.10},
     \{"name":"France","prefixes":["33"],"price_per_minute":0.05}]}
   """
+
+pub const dated_agreement =
+  usual_agreement.replace(`"destinations"`, `"dated_calls":true,"destinations"`)
 
 // Adds a partner that has the usual agreement from January 2027, and returns its billing script.
 pub fn add_partner(finance: TestClient, partner: Str) -> TestClient {
@@ -72,4 +76,10 @@ pub fn send_form(client: TestClient, partner: Str, parts: [multipart.Part]) -> R
 
 pub fn send_invoice(partner: TestClient, upload: Upload = Upload {}) -> Reply {
   send_form(partner, partner.name, upload.parts())
+}
+
+// The window of an invoice for December 2026, for tests that rate calls without the server.
+pub const december = Window {
+  month: YearMonth { year: 2026, month: 12 },
+  began_at: time.Date { year: 2027, month: 1, day: 7 }.start_of_day(),
 }

@@ -2,6 +2,7 @@
 // would notice if a rule were weakened or removed.
 import ./rating { Tally }
 import ./review { Charge }
+import ./scenes { december }
 
 // The changes are made now, so that there are over 2,000 months to put invoices in.
 const now = time.Date { year: 2200, month: 1, day: 7 }.start_of_day()
@@ -49,7 +50,7 @@ fn save_empty(
   month: YearMonth = january,
   threshold: terms.Percent = 2,
 ) {
-  tally = Tally.new(Agreement { threshold_percent: threshold, destinations: [] })
+  tally = Tally.new(Agreement { threshold_percent: threshold, destinations: [] }, december)
   review = Review.new([], tally)
   _ = state.save_invoice("acme", number, month, review, attachments.fake_file(), Moment.epoch())
 }
@@ -135,7 +136,7 @@ test "a partner has at most 2,000 invoices, and can still replace them" {
 
 fn review_with(destinations: Size) -> Review {
   charges = List.filled_by(destinations, i => Charge { destination: "{i}", amount: 1 })
-  Review.new(charges, Tally.new(Agreement { threshold_percent: 0, destinations: [] }))
+  Review.new(charges, Tally.new(Agreement { threshold_percent: 0, destinations: [] }, december))
 }
 
 fn save_in_month(edit state: State, partner: Str, month: Int, review: Review) {

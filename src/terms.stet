@@ -29,8 +29,12 @@ pub fn is_digits(text: Str) -> Bool {
 // one.
 pub data Destination { name: DestinationName, prefixes: List<Prefix>, price_per_minute: Price }
 
-pub data Agreement { threshold_percent: Percent, destinations: List<Destination> }
-  where destinations.size <= max_destinations, "may have at most 5,000 destinations"
+// With `dated_calls`, each call has a start, and only counts once and in its own month.
+pub data Agreement {
+  threshold_percent: Percent,
+  destinations: List<Destination>,
+  dated_calls: Bool = false,
+} where destinations.size <= max_destinations, "may have at most 5,000 destinations"
 
 pub Agreement is Json
 

@@ -18,6 +18,7 @@ import ./notices { Notice }
 import ./review { Charges, Review }
 import ./state { database, Invoice, InvoiceNumber, State, has_begun, is_by_key_of }
 import ./terms { Agreement }
+import ./timeline { Window }
 
 const large_forms = http.Options { stream_body: true, max_body: 2 << 30, time_limit: 2h, cpu: 2s }
 const uploads_at_once = slots.Limit { name: "uploads", max_per_key: 4 }
@@ -54,12 +55,14 @@ fn receive(
       and sent == saved_bill
       and last extract.rate returned rated
       and rated.agreement == used
+      and rated.window.month == sent.month
       and last Review.new(charges, compared) returned made
       and charges == sent.charges
       and identical(compared, rated)
       and made == reviewed
   }
 
+  began_at = Clock.now()
   var form = multipart.form(request.header("content-type"), max_files: 1)
   form.max_total_field_bytes = max_field_bytes
   file = form.next_file(() => out.next_chunk(request))
@@ -74,6 +77,7 @@ fn receive(
   file_changes.spool_with(database.upload_folder().path, held: 1 << 20, unmatched => {
     tally = extract.rate(
       agreement,
+      Window { month: bill.month, began_at },
       () => {
         _ = tasks.yield_now()  // If the request has been canceled, the read fails.
         form.next_chunk(() => out.next_chunk(request))

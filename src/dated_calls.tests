@@ -1,0 +1,102 @@
+// Tests of the whole server, under an agreement that has dated calls.
+import csv
+import server/scenarios { Reply, TestClient, wait }
+import ./scenes {
+  Upload, add_partner, dated_agreement, send_invoice, set_clock, signed_in, usual_agreement,
+  with_server,
+}
+
+const call_a = "442071234567,6000,2026-12-01T00:00:00Z"
+const call_b = "447700900123,6000,2026-12-15T10:00:00Z"
+
+// The partner's calls aren't dated in November 2026, and are from December.
+fn add_dated_partner(finance: TestClient, partner: Str) -> TestClient {
+  script = add_partner(finance, partner)
+  agreements = "/partners/{partner}/agreements"
+  expect finance.delete("{agreements}/2027-01").status() == 204
+  expect finance.put("{agreements}/2026-11", usual_agreement).status() == 204
+  expect finance.put("{agreements}/2026-12", dated_agreement).status() == 204
+  script
+}
+
+// Returns finance and a partner at noon on 7 January 2027.
+fn set_up() -> (TestClient, TestClient) {
+  set_clock("2027-01-07T12:00:00Z")
+  finance = signed_in("admin")
+  acme = add_dated_partner(finance, "acme")
+  (finance, acme)
+}
+
+fn send(partner: TestClient, number: Str, month: Str, lines: [Text]) -> Reply {
+  send_invoice(partner, Upload { number, month, extract: lines.join("\n") })
+}
+
+// Returns the status, the lines, how many of them matched, and the amount disputed.
+fn outline(reply: Reply) -> (Int, Int, Int, Text) {
+  (reply.status(), reply.int_at("lines"), reply.int_at("matched"), reply.json_at("disputed"))
+}
+
+fn unmatched_lines(acme: TestClient, number: Str) -> List<Text> {
+  rows = csv.rows(acme.get("/partners/acme/invoices/{number}/unmatched.csv").body, ',')
+  rows[1..].map(row => row[..2].join(" "))
+}
+
+// Returns the message of a reply that refuses the extract.
+fn refusal(reply: Reply) -> Text {
+  expect reply.status() == 400 and reply.text_at("field") == "extract"
+  reply.text_at("message")
+}
+
+test "a line is unmatched for the first reason that fits" with scenarios {
+  with_server(() => {
+    (_, acme) = set_up()
+    reply = send(acme, "INV-3", "2027-01", [
+      "447700900123,6000,2027-01-02T00:00:00Z",
+      "447700900123,6000,2026-12-31T23:59:59Z",
+      "447700900123,6000,2027-01-20T00:00:00Z",
+      "447700900123,6000",
+      "447700900123,6000,2027-02-30T00:00:00Z",
+      "447700900123,6000,2027-01-03T00:00:00+01:00",
+      "15551234,60,2027-01-01T00:00:00Z",
+      "447700900123456789012,60,2027-01-03T00:00:00Z",
+    ])
+    expect outline(reply) == (201, 8, 1, "6.84")
+    expect unmatched_lines(acme, "INV-3") == [
+      "2 outside_month",
+      "3 in_future",
+      "4 bad_time",
+      "5 bad_time",
+      "6 bad_time",
+      "7 no_destination",
+      "8 bad_number",
+    ]
+
+    elsewhere: List<Text> = ["1,60,2027-02-01 00:00:00", "1,60,2027-01-08 00:00:00"]
+    expect send(acme, "INV-4", "2027-01", elsewhere).status() == 201
+    expect unmatched_lines(acme, "INV-4") == ["1 outside_month", "2 in_future"]
+  })
+}
+
+test "last month's calls are disputed, but an extract with no good start is refused"
+    with scenarios {
+  with_server(() => {
+    (_, acme) = set_up()
+    expect outline(send(acme, "INV-4", "2027-01", [call_a, call_b])) == (201, 2, 0, "17.04")
+    expect unmatched_lines(acme, "INV-4") == ["1 outside_month", "2 outside_month"]
+
+    expect refusal(send(acme, "INV-4", "2026-12", ["442071234567,6000", "447700900123,6000"]))
+      == "extract: no line could be read as a call. Each should be the number called, the whole seconds and the start in UTC, with commas between them, as in 442071234567,60,2026-12-31T23:59:59Z, in UTF-8 and ending in LF or CR LF"
+    expect acme.get("/partners/acme/invoices/INV-4").int_at("revision") == 1
+  })
+}
+
+test "a call that starts after its upload began doesn't count, however slow that is"
+    with scenarios {
+  with_server(() => {
+    (_, acme) = set_up()
+    set_clock("2027-01-07T13:00:00Z")
+    lines: List<Text> = ["44,60,2027-01-07 13:00:00", "44,60,2027-01-07 13:00:01"]
+    expect send(acme.with_slow_body(20s), "INV-1", "2027-01", lines).int_at("matched") == 1
+    expect unmatched_lines(acme, "INV-1") == ["2 in_future"]
+  })
+}
