@@ -21,6 +21,7 @@ pub type Unmatched =
   | outside_month
   | in_future
   | no_destination
+  | duplicate
 
 pub fn read_call(line: [u8], is_dated: Bool = false) -> Call fails Unmatched {
   claim if succeeds { (result.start is not none) == is_dated }

@@ -100,3 +100,62 @@ test "a call that starts after its upload began doesn't count, however slow that
     expect unmatched_lines(acme, "INV-1") == ["2 in_future"]
   })
 }
+
+const b_rewritten = `+447700900123,06000,"2026-12-15 10:00:00",copy`
+
+// Only the last of these is a duplicate.
+const near_duplicates: List<Text> = [
+  call_a,
+  call_b,
+  "447700900123,60,2026-12-15T10:00:00Z",
+  "447700900124,6000,2026-12-15T10:00:00Z",
+  call_b,
+]
+
+test "a dated call counts once, however it's written" with scenarios {
+  with_server(() => {
+    (_, acme) = set_up()
+    first = send(acme, "INV-1", "2026-12", [call_a, call_b, b_rewritten])
+    expect outline(first) == (201, 3, 2, "4.80")
+    expect unmatched_lines(acme, "INV-1") == ["3 duplicate"]
+
+    second = send(acme, "INV-1", "2026-12", near_duplicates)
+    expect outline(second) == (200, 5, 4, "0.00") and second.int_at("revision") == 2
+    expect second.int_at("destinations.1.calls") == 3
+    expect second.int_at("destinations.1.seconds") == 12_060
+    expect unmatched_lines(acme, "INV-1") == ["5 duplicate"]
+  })
+}
+
+test "calls that aren't in order are refused, and leave the earlier review" with scenarios {
+  with_server(() => {
+    (_, acme) = set_up()
+    since = scenarios.checkpoint()
+    _ = send(acme, "INV-1", "2026-12", [call_a])
+    expect refusal(send(acme, "INV-1", "2026-12", [call_b, call_a]))
+      == "extract: line 2 starts before the last matched call. Calls must be in order of their starts"
+    expect refusal(send(acme, "INV-1", "2026-12", ["x", call_a, call_b, call_a]))
+      .contains("line 4 ")
+
+    wait(5s)
+    expect acme.get("/partners/acme/invoices/INV-1").int_at("revision") == 1
+    expect unmatched_lines(acme, "INV-1").is_empty() and since.outgoing_calls("MAIL").size == 1
+
+    // A line with no destination doesn't hold back the calls after it.
+    late_stranger = send(acme, "INV-1", "2026-12", ["1,60,2026-12-20 00:00:00", call_a, call_b])
+    expect outline(late_stranger) == (200, 3, 2, "4.80")
+  })
+}
+
+test "10,000 calls may start in one second, and no more" with scenarios {
+  set_time_limit(2m)
+  with_server(() => {
+    (_, acme) = set_up()
+    lines = List.filled_by(10_001, i => "{447_700_000_000 + i},60,2027-01-05T00:00:00Z")
+    full = send(acme, "INV-5", "2027-01", lines[..10_000] + [lines[0]])
+    expect outline(full) == (201, 10_001, 10_000, "2.04")
+    expect unmatched_lines(acme, "INV-5") == ["10001 duplicate"]
+    expect refusal(send(acme, "INV-5", "2027-01", lines))
+      == "extract: line 10001 makes over 10000 matched calls that start in one second"
+  })
+}

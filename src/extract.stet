@@ -4,7 +4,7 @@ import csv
 import error
 import ./rating { Tally }
 import ./terms { Agreement }
-import ./timeline { Window }
+import ./timeline { Disorder, Window, max_calls_per_second }
 import ./variance { max_calls }
 
 pub const max_line_bytes = 1 << 16  // This includes the line's ending.
@@ -28,7 +28,7 @@ pub spec fn received() -> [u8] {
 }
 
 // Adds each line of `source` to the tally, and passes `add` a CSV sheet of the unmatched ones.
-// It refuses an extract that has lines but no call.
+// It refuses an extract that has lines but no call, or whose dated calls aren't in order.
 pub fn rate(
   agreement: Agreement,
   window: Window,
@@ -170,9 +170,20 @@ fn rate_line(
     fail error.new(413, "the extract has over {max_calls} lines")
   }
 
-  reason = tally.add_line(line) else return
+  unmatched = tally.add_line(line) catch disorder { fail refusal_for(disorder, tally.lines + 1) }
+  reason = unmatched else return
   sheet.write_row(["{tally.lines}", reason.name, line.utf8_lossy()])
   if tally.unmatched % rows_per_write == 0 { flush(edit sheet, add) }
+}
+
+fn refusal_for(disorder: Disorder, line_number: Int) -> error.Error {
+  reason: error.Sentence = match disorder {
+    :out_of_order => "line {line_number} starts before the last matched call. Calls must be in order of their starts"
+    :crowded_second =>
+      "line {line_number} makes over {max_calls_per_second} matched calls that start in one second"
+  }
+
+  error.with_field(error.bad_request(reason), "extract")
 }
 
 fn flush(edit sheet: csv.Writer, add: fn([u8]) fails error.Error) { add(sheet.take_text()) }

@@ -1,7 +1,7 @@
 // Adds up an extract's calls by destination, a line at a time.
 import ./calls { Call, CallSeconds, Unmatched }
 import ./terms { Agreement, Destination, DestinationName, Percent, Price, max_prefix_digits }
-import ./timeline { Window }
+import ./timeline { Disorder, Timeline, Window }
 import ./variance { max_call_seconds, max_calls }
 
 pub type CallCount = Int where 0 <= it <= max_calls
@@ -21,6 +21,7 @@ pub type Tally {
   pub readonly threshold_percent: Percent,
   pub readonly is_dated: Bool,
   pub readonly window: Window,
+  pub readonly timeline: Timeline = Timeline.new(),  // It stays empty unless the calls are dated.
   pub readonly traffic: List<Traffic>,
   pub readonly unmatched: CallCount = 0,
   pub readonly lines: CallCount = 0,
@@ -35,15 +36,20 @@ pub type Tally {
         and @traffic[at].price_per_minute == destination.price_per_minute
     }
   claim is_index_of(@by_prefix, @agreement.destinations)
+  claim @is_dated or @timeline.span is none
+
+  // No dated call counts outside its own month, or before it could have been made.
+  claim every call in @timeline.calls { call.start is some(start) and @window.has(start) }
 
 // Whether the tally's numbers are those of `lines`.
 pub spec fn Tally.counts(self, lines: [[u8]]) -> Bool {
   opaque
 
-  matched = lines.filter_map(line => match_on(line, @agreement, @window))
+  matched = matched_calls(lines, @agreement, @window)
   @lines == lines.size
     and @has_call == has_any_call(lines, @agreement)
     and @unmatched == lines.size - matched.size
+    and (not @is_dated or @timeline.calls == matched)
     and every at, traffic in @traffic {
       traffic.calls == matched.count(call => counts_toward(call, @agreement, at))
         and traffic.seconds == matched.sum(call => seconds_toward(call, @agreement, at))
@@ -117,16 +123,24 @@ pub spec fn seconds_toward(matched: Call?, agreement: Agreement, at: Int) -> Int
 }
 
 // The line's call, if its number begins with any of the agreement's prefixes. A dated call also has
-// to start in the window.
-pub spec fn match_on(line: [u8], agreement: Agreement, window: Window) -> Call? {
+// to start in the window, and to differ from the `earlier` ones that were matched.
+pub spec fn match_on(line: [u8], agreement: Agreement, window: Window, earlier: [Call]) -> Call? {
   call = try calls.call_on(line, agreement.dated_calls)
   if agreement.has_no_prefix_over(0, call.number) { return none }
   if not agreement.dated_calls { return call }
-  if window.has(try call.start) { call } else { none }
+  if window.has(try call.start) and not earlier.has(call) { call } else { none }
+}
+
+pub spec fn matched_calls(lines: [[u8]], agreement: Agreement, window: Window) -> [Call] {
+  last = lines.last() else return []
+  earlier = matched_calls(lines[..lines.size - 1], agreement, window)
+  if match_on(last, agreement, window, earlier) is some(call) { earlier + [call] } else { earlier }
 }
 
 // The call that would be matched if this were the next line.
-pub spec fn Tally.next_match(self, line: [u8]) -> Call? { match_on(line, @agreement, @window) }
+pub spec fn Tally.next_match(self, line: [u8]) -> Call? {
+  match_on(line, @agreement, @window, @timeline.calls)
+}
 
 // Whether any of the lines can be read as a call, even one that isn't matched.
 pub spec fn has_any_call(lines: [[u8]], agreement: Agreement) -> Bool {
@@ -134,27 +148,41 @@ pub spec fn has_any_call(lines: [[u8]], agreement: Agreement) -> Bool {
 }
 
 // Counts the line toward its destination, or else as unmatched, and then returns why.
-pub fn Tally.add_line(edit self, line: [u8]) -> Unmatched? {
+pub fn Tally.add_line(edit self, line: [u8]) -> Unmatched? fails Disorder {
   require @lines < max_calls
-  claim @lines == old @lines + 1
+  claim succeeds or @is_dated
+  claim if succeeds { @lines == old @lines + 1 }
   claim @traffic.size == (old @traffic).size
     and every at in 0..@traffic.size { @traffic[at].calls >= (old @traffic)[at].calls }
   claim @agreement == old @agreement and @window == old @window
 
   // The call and its seconds go to the destination with the longest prefix, and to no other.
-  claim every at in 0..@traffic.size {
+  claim if succeeds {
     matched = (old self).next_match(line)
-    @traffic[at].calls == (old @traffic)[at].calls + Int(counts_toward(matched, @agreement, at))
-      and @traffic[at].seconds
-        == (old @traffic)[at].seconds + seconds_toward(matched, @agreement, at)
+    every at in 0..@traffic.size {
+      @traffic[at].calls == (old @traffic)[at].calls + Int(counts_toward(matched, @agreement, at))
+        and @traffic[at].seconds
+          == (old @traffic)[at].seconds + seconds_toward(matched, @agreement, at)
+    }
+  }
+
+  claim if succeeds and @is_dated {
+    earlier = old @timeline.calls
+    @timeline.calls
+      == if (old self).next_match(line) is some(call) { earlier + [call] } else { earlier }
   }
 
   claim @has_call == (old @has_call or calls.call_on(line, @is_dated) is not none)
-  claim (result is none) == ((old self).next_match(line) is not none)
-  claim if result is none {
-    @unmatched == old @unmatched
-  } else {
-    @unmatched == old @unmatched + 1 and @traffic == old @traffic
+  claim if succeeds {
+    (result is none) == ((old self).next_match(line) is not none)
+  }
+
+  claim if succeeds {
+    if result is none {
+      @unmatched == old @unmatched
+    } else {
+      @unmatched == old @unmatched + 1 and @traffic == old @traffic
+    }
   }
 
   call = calls.read_call(line, @is_dated) catch reason { return @add_unmatched(reason) }
@@ -164,6 +192,10 @@ pub fn Tally.add_line(edit self, line: [u8]) -> Unmatched? {
   }
 
   at = @destination_of(call.number) else return @add_unmatched(:no_destination)
+  if call.start is some(start) and not @timeline.add(call, start) {
+    return @add_unmatched(:duplicate)
+  }
+
   @add_call(at, call.seconds)
   none
 }

@@ -15,3 +15,39 @@ test "a call may start as late as its upload began" {
   expect window.fault(moment("2027-01-07T12:00:01Z")) == :in_future
   expect window.fault(moment("9999-01-01T00:00:00Z")) == :outside_month
 }
+
+// With so few, calls are often alike.
+type Few = Int where 0 <= it <= 2
+
+test "a timeline agrees with a list of every call" (drawn: List<(Few, Few, Few)>) {
+  var timeline = Timeline.new(), kept = List<Call>(), latest = Moment.epoch()
+  for (digit, seconds, step) in drawn {
+    start = latest + Duration.from_seconds(step - 1)
+    call = Call { number: "44{digit}", seconds, start }
+    if start < latest and not kept.is_empty() {
+      expect timeline.add(call, start) fails :out_of_order
+      continue
+    }
+
+    expect timeline.add(call, start) == not kept.has(call)
+    kept.push_unique(call)
+    latest = start
+  }
+
+  starts = kept.filter_map(call => call.start)
+  expect timeline.span?.first == starts.min() and timeline.span?.last == starts.max()
+}
+
+fn Timeline.add_at(edit self, number: Int, second: Int) -> Bool {
+  start = Moment.from_seconds(second)
+  @add(Call { number: "{number}", seconds: 60, start }, start)
+}
+
+test "each second has room for 10,000 calls, and for any duplicates of them" {
+  var timeline = Timeline.new()
+  for second in 0..2 {
+    for number in 0..10_000 { expect timeline.add_at(number, second) }
+    expect not timeline.add_at(0, second) and not timeline.add_at(9_999, second)
+    expect timeline.add_at(10_000, second) fails :crowded_second
+  }
+}
