@@ -41,6 +41,20 @@ fn unmatched_lines(acme: TestClient, number: Str) -> List<Text> {
   rows[1..].map(row => row[..2].join(" "))
 }
 
+fn span_of(reply: Reply) -> (Text, Text) {
+  (reply.text_at("first_call_at"), reply.text_at("last_call_at"))
+}
+
+fn has_no_span(reply: Reply) -> Bool { not reply.contains("_call_at") }
+
+// Returns the lines of the latest mail that follow its count of the extract's lines.
+fn end_of_mail(since: scenarios.Checkpoint) -> List<Text> {
+  wait(5s)
+  lines = scenarios.last_as_reply(since.outgoing_calls("MAIL")).body.lines()
+  at = lines.find_where(line => line.starts_with("Lines in the extract")) else panic("it has one")
+  lines[at + 1..].filter_map(line => if line == "" { none } else { copy line })
+}
+
 // Returns the message of a reply that refuses the extract.
 fn refusal(reply: Reply) -> Text {
   expect reply.status() == 400 and reply.text_at("field") == "extract"
@@ -50,6 +64,7 @@ fn refusal(reply: Reply) -> Text {
 test "a line is unmatched for the first reason that fits" with scenarios {
   with_server(() => {
     (_, acme) = set_up()
+    since = scenarios.checkpoint()
     reply = send(acme, "INV-3", "2027-01", [
       "447700900123,6000,2027-01-02T00:00:00Z",
       "447700900123,6000,2026-12-31T23:59:59Z",
@@ -71,6 +86,18 @@ test "a line is unmatched for the first reason that fits" with scenarios {
       "8 bad_number",
     ]
 
+    expect span_of(reply) == ("2027-01-02T00:00:00.000Z", "2027-01-02T00:00:00.000Z")
+    expect reply.json_at("unmatched_by_reason")
+      == `{"outside_month":1,"in_future":1,"bad_time":3,"no_destination":1,"bad_number":1}`
+    expect end_of_mail(since) == [
+      "Unmatched lines by reason:",
+      "outside_month: 1",
+      "in_future: 1",
+      "bad_time: 3",
+      "no_destination: 1",
+      "bad_number: 1",
+    ]
+
     elsewhere: List<Text> = ["1,60,2027-02-01 00:00:00", "1,60,2027-01-08 00:00:00"]
     expect send(acme, "INV-4", "2027-01", elsewhere).status() == 201
     expect unmatched_lines(acme, "INV-4") == ["1 outside_month", "2 in_future"]
@@ -81,7 +108,8 @@ test "last month's calls are disputed, but an extract with no good start is refu
     with scenarios {
   with_server(() => {
     (_, acme) = set_up()
-    expect outline(send(acme, "INV-4", "2027-01", [call_a, call_b])) == (201, 2, 0, "17.04")
+    stale = send(acme, "INV-4", "2027-01", [call_a, call_b])
+    expect outline(stale) == (201, 2, 0, "17.04") and has_no_span(stale)
     expect unmatched_lines(acme, "INV-4") == ["1 outside_month", "2 outside_month"]
 
     expect refusal(send(acme, "INV-4", "2026-12", ["442071234567,6000", "447700900123,6000"]))
@@ -157,5 +185,39 @@ test "10,000 calls may start in one second, and no more" with scenarios {
     expect unmatched_lines(acme, "INV-5") == ["10001 duplicate"]
     expect refusal(send(acme, "INV-5", "2027-01", lines))
       == "extract: line 10001 makes over 10000 matched calls that start in one second"
+  })
+}
+
+test "a review's span and reasons are shown, listed and mailed" with scenarios {
+  with_server(() => {
+    (finance, acme) = set_up()
+    since = scenarios.checkpoint()
+    reply = send(acme, "INV-1", "2026-12", [call_a, call_b, b_rewritten])
+    expect span_of(reply) == ("2026-12-01T00:00:00.000Z", "2026-12-15T10:00:00.000Z")
+    expect reply.json_at("unmatched_by_reason") == `{"duplicate":1}`
+    expect end_of_mail(since) == ["Unmatched lines by reason:", "duplicate: 1"]
+
+    list = finance.get("/partners/acme/invoices")
+    for name in ["first_call_at", "last_call_at", "unmatched_by_reason"] {
+      expect list.json_at("invoices.0.{name}") == reply.json_at(name)
+    }
+
+    expect send(acme, "INV-1", "2026-12", [call_a]).json_at("unmatched_by_reason") == `{}`
+    expect end_of_mail(since).is_empty()
+  })
+}
+
+test "without dated calls, every call counts, and there's no span or reasons" with scenarios {
+  with_server(() => {
+    (_, acme) = set_up()
+    since = scenarios.checkpoint()
+    for number in ["OLD-1", "OLD-2"] {
+      reply = send(acme, number, "2026-11", [call_a, call_b, b_rewritten])
+      expect outline(reply) == (201, 3, 3, "0.00")
+      expect has_no_span(reply) and not reply.contains("unmatched_by_reason")
+    }
+
+    odd = send(acme, "OLD-3", "2026-11", [call_b, call_a, "447700900123456789012,60", "x"])
+    expect odd.int_at("matched") == 3 and end_of_mail(since).is_empty()
   })
 }

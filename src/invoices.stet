@@ -8,6 +8,7 @@ import server/http { Request, SignedIn, WithSlashes }
 import server/sheets
 import server/verbs { Verbs }
 import ./access { Allowed }
+import ./rating { ReasonCounts }
 import ./review { Finding }
 import ./state { database, Invoice, State }
 import ./terms { Percent, Price }
@@ -51,6 +52,9 @@ data Summary {
   lines: Int,
   matched: Int,
   unmatched: Int,
+  unmatched_by_reason: Map<Text, Int>?,
+  first_call_at: Moment?,
+  last_call_at: Moment?,
 }
 
 pub data InvoiceView is Json { summary: format.Flat<Summary>, destinations: List<FindingView> }
@@ -69,7 +73,15 @@ fn summarize(number: Str, invoice: Invoice) -> Summary {
     lines: invoice.review.lines,
     matched: invoice.review.matched,
     unmatched: invoice.review.unmatched,
+    unmatched_by_reason: invoice.review.unmatched_by_reason.map(view_reasons),
+    first_call_at: invoice.review.span?.first,
+    last_call_at: invoice.review.span?.last,
   }
+}
+
+// A Map is only a JSON object if its keys are text.
+fn view_reasons(counts: ReasonCounts) -> Map<Text, Int> {
+  Map.of(counts.entry_list(), entry => ("{entry.key.name}", Int(entry.value)))
 }
 
 fn view_finding(finding: Finding) -> FindingView {

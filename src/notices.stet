@@ -6,6 +6,7 @@ import server/http
 import server/jobs
 import server/mail
 import server/saved_state { Tx }
+import ./rating { ReasonCounts }
 import ./review { Finding, Review }
 import ./state { database, Invoice, State }
 
@@ -126,7 +127,16 @@ fn body(number: Str, invoice: Invoice) -> Text {
   paragraphs.push(
     "Lines in the extract: {review.lines} ({review.matched} matched, {review.unmatched} unmatched)."
   )
+  if review.unmatched_by_reason is some(counts) and not counts.is_empty() {
+    paragraphs.push(list_reasons(counts))
+  }
+
   paragraphs.join("\n\n") + "\n"
+}
+
+fn list_reasons(counts: ReasonCounts) -> Text {
+  "Unmatched lines by reason:\n"
+    + counts.map((reason, count) => "{reason.name}: {count}").join("\n")
 }
 
 fn list_disputes(review: Review) -> Text {

@@ -6,6 +6,9 @@ import ./variance { max_call_seconds, max_calls }
 
 pub type CallCount = Int where 0 <= it <= max_calls
 
+// How many lines were unmatched for each reason that occurred, in the order that they first did.
+pub type ReasonCounts = Map<Unmatched, CallCount>
+
 // The calls to one destination.
 pub data Traffic {
   name: DestinationName,
@@ -24,11 +27,14 @@ pub type Tally {
   pub readonly timeline: Timeline = Timeline.new(),  // It stays empty unless the calls are dated.
   pub readonly traffic: List<Traffic>,
   pub readonly unmatched: CallCount = 0,
+  pub readonly unmatched_by_reason: ReasonCounts = Map(),
   pub readonly lines: CallCount = 0,
   pub readonly has_call: Bool = false,  // Whether any line was read as a call, matched or not.
   by_prefix: Map<Text, Size>,
 }
   claim @traffic.sum(each => each.calls) + @unmatched == @lines
+  claim @unmatched_by_reason.values().sum() == @unmatched
+  claim every _, count in @unmatched_by_reason { count > 0 }
   claim @threshold_percent == @agreement.threshold_percent and @is_dated == @agreement.dated_calls
   claim @traffic.size == @agreement.destinations.size
     and every at, destination in @agreement.destinations {
@@ -201,6 +207,7 @@ pub fn Tally.add_line(edit self, line: [u8]) -> Unmatched? fails Disorder {
 }
 
 fn Tally.add_unmatched(edit self, reason: Unmatched) -> Unmatched {
+  @unmatched_by_reason.get_or_insert(reason, 0) += 1
   @unmatched += 1
   @lines += 1
   reason

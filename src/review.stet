@@ -1,8 +1,9 @@
 // Compares what an invoice charges with what its calls should cost.
 import json { Json }
 import server/store
-import ./rating { CallCount, Tally }
+import ./rating { CallCount, ReasonCounts, Tally }
 import ./terms { DestinationName, Percent, max_destinations }
+import ./timeline { Span }
 import ./variance { Amount, Money, Usage }
 
 // One line of an invoice. If several name the same destination, they're added up.
@@ -33,10 +34,15 @@ pub type Review {
   pub readonly lines: CallCount,
   pub readonly matched: CallCount,
   pub readonly unmatched: CallCount,
+
+  // Only a review of dated calls has these, and it only has a span if any of them matched.
+  pub readonly span: Span? = none,
+  pub readonly unmatched_by_reason: ReasonCounts? = none,
 }
   claim @disputed <= @invoiced
   claim @disputed == @findings.sum(finding => finding.disputed)
   claim @matched + @unmatched == @lines
+  claim if @unmatched_by_reason is some(counts) { counts.values().sum() == @unmatched }
 
 pub Review is store.Row
 
@@ -108,6 +114,11 @@ pub fn Review.new(charges: Charges, tally: Tally) -> Review {
   claim result.invoiced == charges.sum(charge => charge.amount)
   claim result.matched == result.findings.sum(finding => finding.calls)
   claim result.lines == tally.lines and result.unmatched == tally.unmatched
+  claim if tally.agreement.dated_calls {
+    result.span == tally.timeline.span and result.unmatched_by_reason == tally.unmatched_by_reason
+  } else {
+    result.span is none and result.unmatched_by_reason is none
+  }
 
   threshold_percent = tally.threshold_percent
   findings = judge(match_up(charges, tally), threshold_percent)
@@ -118,6 +129,8 @@ pub fn Review.new(charges: Charges, tally: Tally) -> Review {
     lines: tally.lines,
     matched: findings.sum(finding => finding.calls),
     unmatched: tally.unmatched,
+    span: tally.timeline.span,
+    unmatched_by_reason: if tally.is_dated { tally.unmatched_by_reason } else { none },
     findings,
   }
 }

@@ -358,6 +358,6 @@ test "one call is enough, however late it comes" with scenarios {
     expect is_refused_for("extract", send_invoice(acme, Upload { number: "INV-5", extract: junk }))
 
     // The refused list was too long to be held in memory, and nothing is left of it on the disk.
-    expect scenarios.count_files_containing("unreadable") == 1
+    expect scenarios.count_files_containing("1,unreadable,x") == 1
   })
 }
