@@ -1,5 +1,6 @@
 // Tests of the whole server, under an agreement that has dated calls.
 import csv
+import tasks
 import server/scenarios { Reply, TestClient, wait }
 import ./scenes {
   Upload, add_partner, dated_agreement, send_invoice, set_clock, signed_in, usual_agreement,
@@ -219,5 +220,104 @@ test "without dated calls, every call counts, and there's no span or reasons" wi
 
     odd = send(acme, "OLD-3", "2026-11", [call_b, call_a, "447700900123456789012,60", "x"])
     expect odd.int_at("matched") == 3 and end_of_mail(since).is_empty()
+  })
+}
+
+fn overlaps(other: Str, reply: Reply) -> Bool {
+  reply.status() == 409
+    and reply.text_at("error") == "overlapping_calls"
+    and reply.text_at("message") == "the span of its calls overlaps that of invoice {other}"
+}
+
+const second_after_b = "447700900123,6000,2026-12-15T10:00:01Z"
+
+test "an invoice may not share a second with another of its partner's" with scenarios {
+  with_server(() => {
+    (finance, acme) = set_up()
+    _ = send(acme, "INV-1", "2026-12", near_duplicates)
+    wait(5s)
+
+    since = scenarios.checkpoint()
+    for line in [call_a, call_b, "442079990000,60,2026-12-10T00:00:00Z"] {
+      expect overlaps("INV-1", send(acme, "INV-2", "2026-12", [line]))
+    }
+
+    // The extract's own refusals come first.
+    expect refusal(send(acme, "INV-2", "2026-12", [call_b, call_a])).contains("line 2 ")
+    wait(5s)
+    expect since.outgoing_calls("MAIL").is_empty()
+    expect acme.get("/partners/acme/invoices/INV-2").status() == 404
+
+    expect outline(send(acme, "INV-2", "2026-12", [second_after_b])) == (201, 1, 1, "6.84")
+    bolt = add_dated_partner(finance, "bolt")
+    expect send(bolt, "INV-9", "2026-12", [call_a, call_b]).status() == 201
+  })
+}
+
+test "an invoice that's canceled frees its span" with scenarios {
+  with_server(() => {
+    (_, acme) = set_up()
+    _ = send(acme, "INV-1", "2026-12", [call_a, call_b, b_rewritten])
+    _ = send(acme, "INV-1", "2026-12", near_duplicates)
+    _ = send(acme, "INV-2", "2026-12", [second_after_b])
+
+    whole_month: List<Text> = [call_a, "447700900123,6000,2026-12-31T23:59:59Z"]
+    expect overlaps("INV-2", send(acme, "INV-1", "2026-12", whole_month))
+    expect acme.get("/partners/acme/invoices/INV-1").int_at("revision") == 2
+    expect unmatched_lines(acme, "INV-1") == ["5 duplicate"]
+
+    nothing = Upload { number: "INV-2", month: "2026-12", charges: "[]", extract: "" }
+    canceled = send_invoice(acme, nothing)
+    expect canceled.status() == 200 and has_no_span(canceled)
+    expect canceled.json_at("unmatched_by_reason") == `{}`
+
+    widened = send(acme, "INV-1", "2026-12", whole_month)
+    expect outline(widened) == (200, 2, 2, "4.80") and widened.int_at("revision") == 3
+  })
+}
+
+test "a span outlasts its agreement, and only holds back dated calls" with scenarios {
+  with_server(() => {
+    (finance, acme) = set_up()
+    odd_number = `"A" \ {number} <b>`
+    _ = send(acme, odd_number, "2026-12", [call_a])
+
+    _ = finance.put("/partners/acme/agreements/2026-12", usual_agreement)
+    expect send(acme, "undated", "2026-12", [call_a, call_b]).status() == 201
+
+    _ = finance.put("/partners/acme/agreements/2026-12", dated_agreement.replace("0.10", "0.12"))
+    expect overlaps(odd_number, send(acme, "dated", "2026-12", [call_a]))
+    expect send(acme, "dated", "2026-12", [call_b]).status() == 201
+  })
+}
+
+const call_c = "447700900123,6000,2027-01-06T00:00:00Z"
+
+test "of two uploads of one call, the first to finish has it for good" with scenarios {
+  with_server(() => {
+    (_, acme) = set_up()
+    (slower, faster) = tasks.all(
+      () => send(acme.with_slow_body(10s), "INV-6", "2027-01", [call_c]),
+      () => {
+        wait(2s)
+        send(acme.with_slow_body(5s), "INV-7", "2027-01", [call_c])
+      },
+    )
+
+    expect faster.status() == 201 and overlaps("INV-7", slower)
+    scenarios.power_loss()
+    scenarios.start([])
+    expect overlaps("INV-7", send(acme, "INV-6", "2027-01", [call_c]))
+  })
+}
+
+test "in any order, only one of the uploads that share a call is saved" with scenarios {
+  with_server(() => {
+    (_, acme) = set_up()
+    replies =
+      simulate(only: [], () => tasks.map_index(3, i => send(acme, "{i}", "2027-01", [call_c])))
+    winner = replies.first_where(reply => reply.status() == 201) else panic("one is saved")
+    expect replies.count(reply => overlaps(winner.text_at("number"), reply)) == 2
+    expect scenarios.stored_rows("invoices").size == 1
   })
 }

@@ -8,6 +8,7 @@ import server/saved_state { Tx }
 import server/store
 import ./review { Review }
 import ./terms { Agreement }
+import ./timeline { Span }
 
 // The lowest role of a member who may work with partners and their invoices.
 pub const finance_role = 1
@@ -125,6 +126,28 @@ pub fn State.invoices_in(self, month: YearMonth) -> List<(Text, Text)> {
   @invoices.all_with_key(it => it.month, month).keys()
 }
 
+// Returns the number of another of the partner's invoices whose span overlaps this one.
+pub fn State.overlapping_invoice(self, partner: Str, number: Str, span: Span?) -> Text? {
+  claim if result is some(other) { other != number and @overlaps_at((partner, other), span) }
+  claim if result is none {
+    every other: Text { other == number or not @overlaps_at((partner, other), span) }
+  }
+
+  own = try span
+  for row in @invoices.all().under(partner) {
+    other = row.key().1
+    taken = row.read(invoice => invoice.review.span) else continue  // This copies no findings.
+    if other != number and taken.overlaps(own) { return other }
+  }
+
+  none
+}
+
+// Whether there's an invoice at `key`, and its span overlaps this one.
+pub spec fn State.overlaps_at(self, key: (Text, Text), span: Span?) -> Bool {
+  span is some(own) and @invoices.row(key)?.review.span is some(taken) and taken.overlaps(own)
+}
+
 // Saves the review in place of any that the invoice already has.
 pub fn State.save_invoice(
   edit self,
@@ -160,6 +183,17 @@ spec fn State.has_clear_prices(self) -> Bool {
 }
 
 pub proof fn new_state_has_clear_prices() { claim State {}.has_clear_prices() }
+
+// No moment is in the spans of two of a partner's invoices, and so no dated call is in both.
+spec fn State.has_separate_spans(self) -> Bool {
+  every one: (Text, Text) {
+    every other: (Text, Text) {
+      one == other or one.0 != other.0 or not @overlaps_at(other, @invoices.row(one)?.review.span)
+    }
+  }
+}
+
+pub proof fn new_state_has_separate_spans() { claim State {}.has_separate_spans() }
 
 pub State is saved_state.Stored {
   keeps_members = true
@@ -211,6 +245,17 @@ pub State is saved_state.Stored {
 
     kept_in_begun_month = tx.keeps_rule("an invoice's month has begun", in_begun_month)
     proved require kept_in_begun_month
+
+    are_spans_free = invoices.all_changes(before.invoices, ((partner, number), earlier, later) => {
+      span = later?.review.span
+      span == earlier?.review.span or after.overlapping_invoice(partner, number, span) is none
+    })
+
+    kept_spans_free = tx.keeps_rule("a partner's invoices don't overlap", are_spans_free)
+    proved require kept_spans_free
+    if not tx.skips_proof {
+      proved require if before.has_separate_spans() { after.has_separate_spans() }
+    }
 
     // These keep one partner from filling the server's memory, or a month's sheet.
     within_total = invoices.all_changes(before.invoices, ((partner, _), _, _) => {

@@ -162,3 +162,30 @@ test "a partner's reviews list at most 1,000,000 destinations, and can still be 
   expect is_allowed(state, 0, after => save_in_month(edit after, "acme", 1, largest))
   expect not is_allowed(state, 0, after => save_in_month(edit after, "acme", 201, review_with(2)))
 }
+
+// Saves an invoice whose calls start on these days of December.
+fn save_calls(edit state: State, partner: Str, number: InvoiceNumber, days: [Int]) {
+  uk = terms.Destination { name: "UK", prefixes: ["44"], price_per_minute: 1 }
+  agreement = Agreement { threshold_percent: 0, destinations: [uk], dated_calls: true }
+  var tally = Tally.new(agreement, december)
+  for day in days {
+    _ = tally.add_line("44,60,2026-12-{day} 00:00:00") catch _ { panic("they're in order") }
+  }
+
+  (review, file) = (Review.new([], tally), attachments.fake_file())
+  _ = state.save_invoice(partner, number, december.month, review, file, Moment.epoch())
+}
+
+test "a partner's invoices don't overlap" {
+  var before = State {}
+  save_calls(edit before, "acme", "A", [12, 14])
+  (first, last) = (each(10..=16), each(10..=16))
+  days = [min(first, last), max(first, last)]
+  is_apart = days[1] < 12 or days[0] > 14
+  expect is_allowed(before, 0, state => save_calls(edit state, "acme", "B", days)) == is_apart
+  expect is_allowed(before, 0, state => save_calls(edit state, "acme", "A", days))
+  expect is_allowed(before, 0, state => save_calls(edit state, "acme-2", "B", days))
+
+  save_calls(edit before, "acme", "B", [20])
+  expect is_allowed(before, 0, state => save_calls(edit state, "acme", "B", days)) == is_apart
+}

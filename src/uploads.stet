@@ -118,8 +118,8 @@ fn save(
   )
 }
 
-// Saves the review and the job that mails it, unless its agreement has changed, or the clock has
-// been set back to before its month.
+// Saves the review and the job that mails it, unless its agreement has changed, the clock has
+// been set back to before its month, or its calls overlap another invoice's.
 fn record(
   edit state: State,
   edit tx: Tx,
@@ -131,7 +131,8 @@ fn record(
 ) -> Invoice {
   claim succeeds
     == (has_begun(bill.month, old tx.now)
-      and (old state).agreement_for(partner, bill.month) == agreement)
+      and (old state).agreement_for(partner, bill.month) == agreement
+      and (old state).overlapping_invoice(partner, bill.number, reviewed.span) is none)
   claim if succeeds { (old state).is_in_force(agreement, partner, bill.month) }
   claim if succeeds {
     state.invoices.row((partner, bill.number)) == result
@@ -154,9 +155,30 @@ fn record(
     )
   }
 
+  if state.overlapping_invoice(partner, bill.number, reviewed.span) is some(other) {
+    fail overlap_with(other)
+  }
+
   invoice = state.save_invoice(partner, bill.number, bill.month, reviewed, file, tx.now)
   notices.queue(edit tx, Notice { partner, number: bill.number, revision: invoice.revision })
   invoice
+}
+
+// An error's reason is logged, so it can't have an invoice's number, which a partner wrote.
+fn overlap_with(number: Str) -> error.Error {
+  overlap = error.conflict("its calls overlap another invoice's", code: "overlapping_calls")
+  error.with_sentence(overlap, `the span of its calls overlaps that of invoice {number}`, [
+    ("number", number),
+  ])
+}
+
+// Names the other invoice, which `http.coded_errors` would leave out.
+pub fn overlap_response(failure: error.Error) -> Response? {
+  if failure.client_code() != "overlapping_calls" { return none }
+  (sentence, [(_, number)]) = failure.sentence() else panic("it names one invoice")
+  message = sentence.replace(`{number}`, number)
+  body = json.object().put("error", failure.client_code()).put("message", message)
+  http.json(failure.status, body.finish())
 }
 
 // The form's text fields. They come before the extract, whose prices depend on the month.
