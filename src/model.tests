@@ -1,7 +1,8 @@
-// Runs generated steps on the whole server and on a plain model of SPEC.md, and compares the
-// reviews, the unmatched lines, the mail and the month's sheets. The model calls none of the
-// server's code.
+// Runs generated steps on the whole server and on a plain model of SPEC.md and README.md, and
+// compares the reviews, the unmatched lines, the mail and the month's sheets. The model calls none
+// of the server's code.
 import csv
+import json { Json }
 import server/scenarios { TestClient, checkpoint, kill, last_as_reply, start, wait }
 import ./scenes { Upload, add_partner, send_invoice, set_clock, signed_in, with_server }
 
@@ -32,18 +33,36 @@ table Place | title: Str  | prefix: Str {
 }
 
 // The prices are in cents a minute. `usual` is what `add_partner` agrees, and Mars is never agreed.
-table Tariff | percent: Int | uk: Int | mobile: Int? {
-  usual      | 2            | 2       | 10
-  dear       | 0            | 7       | 13
-  flat       | 10           | 3       | none
+table Tariff | percent: Int | uk: Int | mobile: Int? | is_dated: Bool {
+  usual      | 2            | 2       | 10           | false
+  dear       | 0            | 7       | 13           | false
+  flat       | 10           | 3       | none         | false
+  dated      | 2            | 2       | 10           | true
 }
 
 // Lines that aren't calls.
-table Junk  | text: Str {
-  header    | "number,seconds\n"
-  semicolon | "440123;60\n"
-  swapped   | "60,442071234567\n"
+table Junk  | text: Str           | reason: Str {
+  header    | "number,seconds\n"  | "bad_number"
+  semicolon | "440123;60\n"       | "unreadable"
+  swapped   | "60,442071234567\n" | "bad_seconds"
 }
+
+// A call's third cell, in which MONTH is its invoice's. They're in order of time.
+table Start  | cell: Str {
+  long_ago   | ",2026-12-31T23:59:59Z"
+  first      | ",MONTH-01T00:00:00Z"
+  tenth      | ",MONTH-10T00:00:00Z"
+  just_after | ",MONTH-10T00:00:01Z"
+  twentieth  | ",MONTH-20T00:00:00Z"
+  last       | ",MONTH-31T23:59:59Z"
+  missing    | ""
+}
+
+fn Start.time_in(self, period: Period) -> Text {
+  @cell.trim_prefix(",").replace("MONTH", period.text)
+}
+
+data Call { place: Place, seconds: u8, start: Start }
 
 // The extract has the junk first, and then the calls.
 data Bill {
@@ -51,7 +70,7 @@ data Bill {
   period: Period,
   cents: List<(Place, u8)>,
   junk: List<Junk>,
-  seconds: List<(Place, u8)>,
+  calls: List<Call>,
 }
 
 type Step =
@@ -64,7 +83,16 @@ type Step =
 type Steps = List<Step> where it.size <= 10
 
 data Dispute { place: Place, calls: Int, seconds: Int, invoiced: Int, disputed: Int }
-data Outcome { period: Period, percent: Int, disputes: List<Dispute>, unmatched: List<Text> }
+
+// `unmatched` has each line's number and reason, and `starts` has those of the dated calls that
+// count.
+data Outcome {
+  period: Period,
+  tariff: Tariff,
+  disputes: List<Dispute>,
+  unmatched: List<(Int, Text)>,
+  starts: List<Text>,
+}
 
 fn Tariff.price(self, place: Place) -> Int? {
   match place {
@@ -82,7 +110,7 @@ fn Tariff.json(self) -> Text {
       .replace("PRICE", money(try @price(place)))
   })
 
-  "\{\"threshold_percent\":{@percent},\"destinations\":[{destinations.join(",")}]}"
+  "\{\"threshold_percent\":{@percent},\"dated_calls\":{@is_dated},\"destinations\":[{destinations.join(",")}]}"
 }
 
 fn money(cents: Int) -> Text { "{cents / 100}.{(cents % 100).zero_pad(2)}" }
@@ -92,19 +120,49 @@ fn Bill.upload(self) -> Upload {
     "\{\"destination\":\"{place.title}\",\"amount\":{money(cents)}}"
   })
 
-  calls = @seconds.map(((place, seconds)) => "{place.prefix}0123,{seconds}\n")
+  calls = @calls.map(call => {
+    "{call.place.prefix}0123,{call.seconds}{call.start.cell.replace("MONTH", @period.text)}\n"
+  })
+
   extract = @junk.map(line => line.text).join("") + calls.join("")
   Upload { number: @number.name, month: @period.text, charges: "[{charges.join(",")}]", extract }
 }
 
-fn Bill.outcome(self, tariff: Tariff) -> Outcome {
+fn Bill.reason_for(self, call: Call, tariff: Tariff, now: Str, matched: [Call]) -> Str? {
+  if tariff.is_dated {
+    if call.start is :missing { return "bad_time" }
+    if call.start is :long_ago { return "outside_month" }
+    if call.start.time_in(@period) > now { return "in_future" }
+  }
+
+  if call.place is :mars { return "no_destination" }
+  if tariff.is_dated and matched.has(call) { "duplicate" } else { none }
+}
+
+type OutOfOrder { line: Int }
+
+fn Bill.outcome(self, tariff: Tariff, now: Str) -> Outcome {
+  var unmatched = List.filled_by(@junk.size, at => (at + 1, copy @junk[at].reason))
+  var matched = List<Call>()
+  for at, call in @calls {
+    line = @junk.size + at + 1
+    reason = @reason_for(call, tariff, now, matched)
+    is_early = matched.any(earlier => Int(earlier.start) > Int(call.start))
+    if tariff.is_dated and is_early and (reason is none or reason == "duplicate") {
+      fail OutOfOrder { line }
+    }
+
+    if reason is some(why) { unmatched.push((line, why)) } else { matched.push(call) }
+  }
+
   // Without a price of their own, mobiles are in the UK.
-  rated = @seconds.map(((place, seconds)) => {
-    (if place is :mobile and tariff.mobile is none { Place.uk } else { place }, Int(seconds))
+  rated = matched.map(call => {
+    is_in_uk = call.place is :mobile and tariff.mobile is none
+    (if is_in_uk { Place.uk } else { call.place }, Int(call.seconds))
   })
 
   disputes = Place.all.filter_map(place => {
-    own = rated.filter(call => call.0 == place and place is not :mars)
+    own = rated.filter(call => call.0 == place)
     seconds = own.sum(call => call.1)
     invoiced = @cents.filter(charge => charge.0 == place).sum(charge => Int(charge.1))
     allowed = seconds * (tariff.price(place) else 0) * (100 + tariff.percent)
@@ -116,18 +174,26 @@ fn Bill.outcome(self, tariff: Tariff) -> Outcome {
     }
   })
 
-  var unmatched = List.filled_by(@junk.size, at => "{at + 1}")
-  for at, (place, _) in rated {
-    if place is :mars { unmatched.push("{@junk.size + at + 1}") }
-  }
+  starts = matched.filter(_ => tariff.is_dated).map(call => call.start.time_in(@period))
+  Outcome { period: @period, tariff, disputes, unmatched, starts }
+}
 
-  Outcome { period: @period, percent: tariff.percent, disputes, unmatched }
+fn Outcome.overlaps(self, other: Outcome) -> Bool {
+  @starts.any(own => other.starts.any(theirs => own <= theirs))
+    and @starts.any(own => other.starts.any(theirs => own >= theirs))
+}
+
+fn Outcome.reasons(self) -> Map<Text, Int> {
+  var counts = Map<Text, Int>()
+  for (_, reason) in @unmatched { counts.increment(reason) }
+  counts
 }
 
 fn Outcome.disputed(self) -> Text { money(@disputes.sum(dispute => dispute.disputed)) }
 
 type Model {
   this_month: Period = :next_year,
+  now: Text = "2028-01-15T12:00:00Z",
   tariffs: Map<(Carrier, Period), Tariff> =
     Map.of(Carrier.all, carrier => ((carrier, Period.january), Tariff.usual)),
   outcomes: Map<(Carrier, Number), Outcome> = Map(),
@@ -152,16 +218,29 @@ fn Model.upload(edit self, script: TestClient, carrier: Carrier, bill: Bill) {
     return
   }
 
-  if bill.seconds.is_empty() and not bill.junk.is_empty() {
+  has_call = bill.calls.any(call => not tariff.is_dated or call.start is not :missing)
+  if not has_call and bill.junk.size + bill.calls.size > 0 {
     expect reply.status() == 400 and reply.text_at("field") == "extract"
     expect since.outgoing_calls("MAIL").is_empty()
     return
   }
 
-  outcome = bill.outcome(tariff)
+  outcome = bill.outcome(tariff, @now) catch early {
+    expect reply.status() == 400 and reply.contains("extract: line {early.line} ")
+    expect since.outgoing_calls("MAIL").is_empty()
+    return
+  }
+
+  for (owner, number), other in @outcomes {
+    if owner != carrier or number == bill.number or not other.overlaps(outcome) { continue }
+    expect reply.status() == 409 and reply.text_at("message").ends_with("invoice {number.name}")
+    expect since.outgoing_calls("MAIL").is_empty()
+    return
+  }
+
   is_new = @outcomes.put((carrier, bill.number), outcome) is none
   expect reply.status() == if is_new { 201 } else { 200 }
-  expect reply.int_at("lines") == bill.junk.size + bill.seconds.size
+  expect reply.int_at("lines") == bill.junk.size + bill.calls.size
 
   expect since.outgoing_calls("MAIL").size == 1
   email = last_as_reply(since.outgoing_calls("MAIL {carrier.id}@example.com"))
@@ -175,6 +254,15 @@ fn Model.upload(edit self, script: TestClient, carrier: Carrier, bill: Bill) {
         "- {dispute.place.title}: {money(dispute.disputed)} disputed (invoiced {money(dispute.invoiced)}"
       })
       .sorted()
+
+  reasons = outcome.reasons().map((reason, count) => "{reason}: {count}")
+  expect reasons.all(line => email.body.lines().has(line) == tariff.is_dated)
+}
+
+data Dated is Json {
+  first_call_at: Text?,
+  last_call_at: Text?,
+  unmatched_by_reason: Map<Text, Int>?,
 }
 
 fn Model.check_reviews(self, script: TestClient, carrier: Carrier) {
@@ -186,7 +274,14 @@ fn Model.check_reviews(self, script: TestClient, carrier: Carrier) {
     expect saved.text_at("month") == outcome.period.text
     expect saved.json_at("disputed") == outcome.disputed()
     rows = csv.rows(script.get("{path}/{number.name}/unmatched.csv").body, ',')
-    expect rows[1..].map(row => copy row[0]) == outcome.unmatched
+    expect rows[1..].map(row => row[..2].join(" "))
+      == outcome.unmatched.map(((line, reason)) => "{line} {reason}")
+
+    dated = json.decode<Dated>(saved.body)
+    expect dated.first_call_at?.replace(".000", "") == outcome.starts.min()
+    expect dated.last_call_at?.replace(".000", "") == outcome.starts.max()
+    expect dated.unmatched_by_reason
+      == if outcome.tariff.is_dated { outcome.reasons() } else { none }
   }
 }
 
@@ -195,7 +290,7 @@ fn Model.check_sheet(self, finance: TestClient, period: Period) {
   for (carrier, number), outcome in @outcomes {
     if outcome.period != period { continue }
     for Dispute { place, calls, seconds, invoiced, disputed } in outcome.disputes {
-      amounts = "{outcome.percent}.00|{money(invoiced)}|{money(disputed)}"
+      amounts = "{outcome.tariff.percent}.00|{money(invoiced)}|{money(disputed)}"
       expected.push("{carrier.id}|{number.name}|{place.title}|{calls}|{seconds}|{amounts}")
     }
   }
@@ -205,13 +300,12 @@ fn Model.check_sheet(self, finance: TestClient, period: Period) {
   expect rows[1..].map(row => (row[..5] + row[6..]).join("|")).sorted() == expected.sorted()
 }
 
-test "the reviews, the mail and the sheets agree with a plain model" (steps: Steps) with scenarios {
-  set_time_limit(5m)
+fn compare_with_model(steps: [Step]) {
   with_server(() => {
-    set_clock("2028-01-15T12:00:00Z")
+    var model = Model {}
+    set_clock(model.now)
     var finance = signed_in("admin")
     scripts = Carrier.all.map(carrier => add_partner(finance, carrier.id))
-    var model = Model {}
     for step in steps {
       match step {
         :upload(carrier, bill) => model.upload(scripts[Int(carrier)], carrier, bill)
@@ -227,7 +321,8 @@ test "the reviews, the mail and the sheets agree with a plain model" (steps: Ste
         }
         // Going back can leave invoices in a month that hasn't begun, as an older build could.
         :set_clock(period, edge) => {
-          set_clock("{period.text}-{edge.text}")
+          model.now = "{period.text}-{edge.text}"
+          set_clock(model.now)
           finance = signed_in("admin")
           model.this_month = period
         }
@@ -241,4 +336,23 @@ test "the reviews, the mail and the sheets agree with a plain model" (steps: Ste
       for period in Period.all { model.check_sheet(finance, period) }
     }
   })
+}
+
+test "the reviews, the mail and the sheets agree with a plain model" (steps: Steps) with scenarios {
+  set_time_limit(5m)
+  compare_with_model(steps)
+}
+
+type Bills = List<Bill> where it.size <= 6
+
+// Steps that are drawn freely seldom have dated calls that are in order, repeat or overlap.
+test "one month's dated invoices agree with a plain model" (period: Period, bills: Bills)
+    with scenarios {
+  set_time_limit(5m)
+  uploads = bills.map(bill => {
+    calls = bill.calls.map(call => Call { ..call, seconds: call.seconds % 2 * 60 })
+    Step.upload(:acme, Bill { ..bill, period, calls: calls.sorted_by(call => Int(call.start)) })
+  })
+
+  compare_with_model([Step.agree(:acme, :january, :dated)] + uploads)
 }
