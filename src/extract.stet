@@ -2,6 +2,7 @@
 // itself, since streams.LineReader's claims don't say which lines it returns.
 import csv
 import error
+import ./calls { Unmatched }
 import ./rating { Tally }
 import ./terms { Agreement }
 import ./timeline { Disorder, Window, max_calls_per_second }
@@ -84,7 +85,15 @@ pub fn rate(
       proof parts_join(line + end, '\n', after)
       line.extend(end)
       check_size(line.size + 1, tally)
-      rate_line(edit tally, line.strip_suffix("\r") else line, edit sheet, add)
+      rate_line(
+        edit tally,
+        proof_only(ended_lines(ended)),
+        line.strip_suffix("\r") else line,
+        edit sheet,
+        add,
+      )
+      prove tally.counts(ended_lines(ended) + [line.strip_suffix("\r") else line])
+      prove ended_lines(ended + [line]) == ended_lines(ended) + [line.strip_suffix("\r") else line]
       spec ended = ended + [line]
       line.clear()
       rest = after
@@ -97,7 +106,10 @@ pub fn rate(
   prove received() == so_far
   prove lines_of(so_far)
     == if line.is_empty() { ended_lines(ended) } else { ended_lines(ended) + [line] }
-  if not line.is_empty() { rate_line(edit tally, line, edit sheet, add) }
+  if not line.is_empty() {
+    rate_line(edit tally, proof_only(ended_lines(ended)), line, edit sheet, add)
+  }
+
   prove tally.counts(lines_of(so_far))
   prove tally.has_call == rating.has_any_call(lines_of(so_far), agreement) by {
     unfold tally.counts(lines_of(so_far))
@@ -142,14 +154,13 @@ fn check_has_call(tally: Tally) {
 
 fn rate_line(
   edit tally: Tally,
+  earlier: ProofOnly<List<List<u8>>>,
   line: [u8],
   edit sheet: csv.Writer,
   add: fn([u8]) fails error.Error,
 ) {
   claim tally.agreement == old tally.agreement and tally.window == old tally.window
-  claim every earlier: List<List<u8>> {
-    if succeeds and (old tally).counts(earlier) { tally.counts(earlier + [line]) }
-  }
+  claim if succeeds and (old tally).counts(earlier) { tally.counts(earlier + [line]) }
 
   // A line is listed just when it's unmatched, under its own number and with its own text.
   claim if succeeds {
@@ -162,6 +173,17 @@ fn rate_line(
 
   claim before csv.Writer.write_row(_, cells) {
     cells.size == 3 and cells[0] == "{old tally.lines + 1}" and cells[2] == line.utf8_lossy()
+  }
+
+  // The only count that goes up is that of the reason that it's listed under.
+  claim if succeeds {
+    every reason: Unmatched {
+      is_listed = any csv.Writer.write_row(_, cells) returned _ {
+        cells.size == 3 and cells[1] == reason.name
+      }
+
+      tally.unmatched_for(reason) == (old tally).unmatched_for(reason) + Int(is_listed)
+    }
   }
 
   claim if succeeds { flush never failed }

@@ -81,7 +81,7 @@ fn summarize(number: Str, invoice: Invoice) -> Summary {
 
 // A Map is only a JSON object if its keys are text.
 fn view_reasons(counts: ReasonCounts) -> Map<Text, Int> {
-  Map.of(counts.entry_list(), entry => ("{entry.key.name}", Int(entry.value)))
+  Map.of_pairs(counts.map((reason, count) => (copy reason.name, Int(count))))
 }
 
 fn view_finding(finding: Finding) -> FindingView {

@@ -148,6 +148,10 @@ pub spec fn Tally.next_match(self, line: [u8]) -> Call? {
   match_on(line, @agreement, @window, @timeline.calls)
 }
 
+pub spec fn Tally.unmatched_for(self, reason: Unmatched) -> Int {
+  @unmatched_by_reason.get(reason) else 0
+}
+
 // Whether any of the lines can be read as a call, even one that isn't matched.
 pub spec fn has_any_call(lines: [[u8]], agreement: Agreement) -> Bool {
   lines.count(line => calls.call_on(line, agreement.dated_calls) is not none) > 0
@@ -188,6 +192,12 @@ pub fn Tally.add_line(edit self, line: [u8]) -> Unmatched? fails Disorder {
       @unmatched == old @unmatched
     } else {
       @unmatched == old @unmatched + 1 and @traffic == old @traffic
+    }
+  }
+
+  claim if succeeds {
+    every reason: Unmatched {
+      @unmatched_for(reason) == (old self).unmatched_for(reason) + Int(result == reason)
     }
   }
 

@@ -89,3 +89,9 @@ pub fn Timeline.add(edit self, call: Call, start: Moment) -> Bool fails Disorder
   @calls = proof_only(@calls + [call])
   true
 }
+
+// So invoices whose spans don't overlap have no call in common.
+pub proof fn a_shared_call_is_an_overlap(one: Timeline, other: Timeline, call: Call) {
+  require one.calls.has(call), other.calls.has(call)
+  claim one.span is some(own) and other.span is some(theirs) and own.overlaps(theirs)
+}
