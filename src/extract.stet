@@ -111,9 +111,7 @@ pub fn rate(
   }
 
   prove tally.counts(lines_of(so_far))
-  prove tally.has_call == rating.has_any_call(lines_of(so_far), agreement) by {
-    unfold tally.counts(lines_of(so_far))
-  }
+  prove tally.has_call == rating.has_any_call(lines_of(so_far), agreement)
 
   check_has_call(tally)
   flush(edit sheet, add)

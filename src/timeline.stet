@@ -27,11 +27,6 @@ pub spec fn Span.has(self, start: Moment) -> Bool { @first <= start <= @last }
 pub fn Span.overlaps(self, other: Span) -> Bool {
   claim result == any moment: Moment { @has(moment) and other.has(moment) }
 
-  spec latest_first = max(@first, other.first)
-  prove if @first <= other.last and other.first <= @last {
-    @has(latest_first) and other.has(latest_first)
-  }
-
   @first <= other.last and other.first <= @last
 }
 
