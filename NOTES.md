@@ -17,7 +17,7 @@ None.
 11. With dated calls, no call counts twice, whether in one invoice or in two of a partner's, even if they're sent at the same moment. So no two of its invoices have spans that share a second.
 12. With dated calls, no call counts outside its own month, or if it starts after its upload began.
 13. A review's counts by reason add up to its unmatched lines, and agree with their list.
-14. Without dated calls, a line's third cell and other invoices' spans make no difference to a review, its mail or the sheet.
+14. Without dated calls, a call's start and other invoices' spans make no difference to a review, its mail or the sheet.
 
 ## Other rules
 - Rounding down happens once, at the end. The expected amount is exact until then, so a fraction of a cent goes to the partner.

@@ -46,6 +46,29 @@ An extract gets 400 with the field `extract` if it has at least one line, and ev
 
 A refused upload changes nothing, and isn't mailed.
 
+### Dated calls
+
+If the agreement has `"dated_calls": true`, each call is paid for once, in the month in which it was made. It's false if it's left out, and then none of this section applies.
+
+A line's third cell is the call's start in UTC, as `2026-12-31T23:59:59Z` or `2026-12-31 23:59:59`. Later cells are ignored. A line is unmatched for the first of these reasons that fits:
+
+| Reason | Why |
+|-|-|
+| `unreadable`, `bad_number`, `bad_seconds` | As without dated calls. A number of over 20 digits is `bad_number` too |
+| `bad_time` | The start is missing, is in any other form, or doesn't exist |
+| `outside_month` | It isn't in the invoice's month. Where the call ends doesn't matter |
+| `in_future` | It's later than when the upload began |
+| `no_destination` | The number has none of the agreement's prefixes |
+| `duplicate` | An earlier matched line has the same digits, seconds and start, however they're written. **Two real calls that are alike in all three count once** |
+
+A `bad_time` line isn't a call, so an extract that has lines but no good start is refused like any other that has no call.
+
+**Calls have to be in order of their starts.** The upload gets 400 with the field `extract` and the line's number if a call that would be matched, or be a `duplicate`, starts before the last matched call. So it does if over 10,000 matched calls start in one second.
+
+**Invoices can't overlap.** An invoice's span runs from the start of its first matched call to the start of its last, both included. An upload whose span shares a second with that of another of the partner's invoices gets 409 `overlapping_calls`, and the message names that invoice. So weekly invoices are fine, and late calls go into the invoice that spans them, which is sent again. Replacing an invoice frees its old span. To cancel one, send its number with the charges `[]` and a file of no bytes. A span stays if the agreement is changed later. A review that was made without dated calls has none, so its calls aren't compared with any others.
+
+The review, also in the list of invoices, has its span as `first_call_at` and `last_call_at`, unless no call matched. It has `unmatched_by_reason`, such as `{"duplicate": 2}`, and the mail gives those counts too.
+
 ### When a member of staff leaves
 
 Whoever makes a key sees it, and it keeps working after they're removed. So an admin replaces the keys that a leaver made:
@@ -81,8 +104,10 @@ The proofs take Stet's libraries at their word, including the store and its keys
 | What | Where the proof stops |
 |-|-|
 | An upload is reviewed under its partner's latest agreement that begins in or before its month, with that agreement's prices and threshold. | Reading the form and its fields, and handing the finished review to the store, are only tested. |
-| Each line of the extract counts once, wherever the chunks end. A call and its seconds go to the destination with the longest prefix of its number, and to no other. Any other line is unmatched, so matched plus unmatched is the number of lines in the extract. | Reading a line's number and seconds is only tested. |
-| An extract is only reviewed if it's empty or one of its lines is a call, and that check refuses no other extract. | Reading a line's number and seconds, the 400 and its message, and that a refusal changes nothing are only tested. |
+| Each line of the extract counts once, wherever the chunks end. A call and its seconds go to the destination with the longest prefix of its number, and to no other. With dated calls, that's just if it starts in the invoice's month, no later than the upload began, and isn't the same as an earlier matched call. Any other line is unmatched, so matched plus unmatched is the number of lines in the extract. | Reading a line's number, seconds and start, and telling when the upload began, are only tested. |
+| No dated call counts twice in one extract. The review's span runs from the first matched call's start to the last's and covers them all, so reviews whose spans don't overlap have no call in common. At most 10,000 calls are kept to find duplicates, and that check only refuses a call that's out of order or is its second's 10,001st. | That one call reads the same however it's written, and the 400 and its message, are only tested. |
+| A dated review's counts by reason add up to its unmatched lines, and each line is counted under the reason that it's listed with. A review without dated calls has no counts and no span. | Which reason a line gets, and showing the span and the counts in the JSON and the mail, are only tested. |
+| An extract is only reviewed if it's empty or one of its lines is a call, and that check refuses no other extract. | Reading a line's number, seconds and start, the 400 and its message, and that a refusal changes nothing are only tested. |
 | The list of unmatched lines gets a row for each one, with its number and text, and for no other line. | The reason, writing the CSV, and saving and sending the file are only tested. |
 | A review has each destination that was called or charged for once, with its own calls, seconds, price and charges. Its disputed amount is exactly the spec's formula, and never cuts into the agreed price of its calls. | The JSON that shows a review is only tested. |
 | A review's totals are the sums of its destinations, its invoiced total is the sum of the charges, and the total disputed is never more than that. | |
@@ -95,12 +120,13 @@ The proofs take Stet's libraries at their word, including the store and its keys
 - Only finance changes partners and agreements, and a partner is never removed.
 - Only one of a partner's own keys adds or changes its invoices, except that a job may note when the mail went. Finding a key's partner is only tested, and finance can make a key for any partner.
 - No review is added or replaced for a month that hasn't begun. Telling the month from the clock is only tested.
+- No review is saved whose span shares a moment with that of another of its partner's invoices. The 409 and its message are only tested.
 - A saved review is never removed, and only gives way to its next revision.
 
 It's also proved that no route saves an agreement in which two destinations share a name or a prefix. That's checked again on every upload.
 
 **Only checked at each change:** a partner stays within its number of invoices, and of destinations in their reviews.
 
-**Tested on the whole server:** src/model.tests compares the reviews, the unmatched lines, the mail and the sheets with a plain model, over generated uploads, changes of agreement or of the clock, and crashes. src/main.tests injects faults, calls every route as the wrong caller, and checks that one partner's replies are the same with and without another's invoices. test/largest.sh sends the built server 20 million calls, which it rates in 3 to 6 seconds. test/greedy-partner.sh checks that one partner can't fill its memory, and test/largest-sheet.sh downloads a sheet that wouldn't fit there.
+**Tested on the whole server:** src/model.tests compares the reviews, the unmatched lines, the mail and the sheets with a plain model, over generated uploads with and without dated calls, changes of agreement or of the clock, and crashes. src/dated_calls.tests sends the same calls in several invoices at once. src/main.tests injects faults, calls every route as the wrong caller, and checks that one partner's replies are the same with and without another's invoices. test/largest.sh sends the built server 20 million calls, which it rates in 3 to 6 seconds. test/largest-dated.sh sends 20 million dated ones to a server that has 256 MB. test/greedy-partner.sh checks that one partner can't fill its memory, and test/largest-sheet.sh downloads a sheet that wouldn't fit there.
 
 **Only tried by hand:** mail over TLS with `SMTP_LOGIN`, to a stand-in for a relay, and the limits of 2 GiB for an upload and 16 GiB of unmatched lines. No real relay has been tried.
