@@ -1,11 +1,11 @@
 # Notes
 
 ## Open questions
-None.
+**What should happen if credits leave less invoiced than we'd dispute?** Say that 10.20 is allowed for UK mobile, and an invoice charges 15.00 for it and -12.00 for a refund. The ticket on credits would have us dispute 4.80 of the 3.00 invoiced, but SPEC.md says that the total disputed never exceeds the total invoiced (rule 2). For now, just such an invoice gets 400 with the field `charges`, and the partner has to correct the charge or move the credit to another invoice. Taking it means giving up a rule: either rule 2 counts only the charges above zero, or the dispute is cut to 3.00, which breaks rule 1 and lets a refund hide an overcharge.
 
 ## Rules that must always hold
 1. We dispute only the excess: the invoiced amount less the expected amount times one plus the threshold, rounded down to a cent, and nothing if that's negative.
-2. We never dispute more than was invoiced.
+2. We never dispute more than was invoiced, net of credits.
 3. No call is lost or counted twice. Each line of an extract counts toward one destination or is listed as unmatched.
 4. An invoice has one review. Sending its number again replaces that review.
 5. A partner sees and sends only its own invoices, nobody can send or change them without one of its keys, and only finance sets prices.
@@ -18,14 +18,17 @@ None.
 12. With dated calls, no call counts outside its own month, or if it starts after its upload began.
 13. A review's counts by reason add up to its unmatched lines, and agree with their list.
 14. Without dated calls, a call's start and other invoices' spans make no difference to a review, its mail or the sheet.
+15. A review's invoiced total is the sum of all its charges, credits included, and also the sum of its destinations' invoiced amounts. It's never below zero.
+16. Adding a credit never makes a dispute larger.
 
 ## Other rules
 - Rounding down happens once, at the end. The expected amount is exact until then, so a fraction of a cent goes to the partner.
 - A call is rated by the second, at a price per minute, with no minimum or connection fee. It belongs to the destination with the longest prefix of its number.
-- A charge for a destination that isn't in the agreement is disputed in full.
-- A charge names its destination exactly as the agreement does. Charges for the same destination are added up, and none can be negative. Amounts have no currency.
-- Each destination stands alone, so a low charge for one doesn't offset a high one for another.
-- A review leaves out destinations that had no calls and no charge. It shows the expected amount rounded to four places.
+- The charges for a destination that isn't in the agreement are disputed in full, if they add up to more than zero.
+- A charge names its destination exactly as the agreement does. Charges for the same destination are added up in any order, credits included. Amounts have no currency.
+- Each destination stands alone, so a low charge or a credit for one doesn't offset a high charge for another.
+- Charges that add up to less than zero are refused before the extract is read. An invoice whose disputes come to more than its total is only refused after its extract has been rated and checked, and before the checks that are made as it's saved.
+- A review leaves out a destination that had no calls, if it has no charges or they add up to exactly zero. It shows the expected amount rounded to four places.
 - An invoice's number is its partner's own, and is compared exactly, so INV-1 and inv-1 are two invoices. It's 1 to 100 printable ASCII characters, with no spaces around them. Split at each `/`, `\` and `;`, it has no part that's `.` or `..`.
 - Of two uploads under one number, the one that finishes last stays. It may move the invoice to any month that has begun.
 - A month has to have begun both when an upload's fields are read and when it's saved, whether or not it has an agreement. An invoice that's already saved for a later month stays readable, and can be replaced by one for a month that has begun.
@@ -49,5 +52,5 @@ None.
 - A mail is tried for 30 days, or until the relay refuses its address. For 30 days after that, saving the partner tries it again.
 - Partners and invoices can't be deleted. Reviews stay for good, so a partner that reaches a limit below on its total can't add any more.
 - A key outlasts whoever made it, so that a partner's script keeps working. It works until it's revoked.
-- An upload may have 2 GiB, 20 million lines of up to 64 KiB with their endings, and 5,000 charges that add up to 10 billion. An agreement may have 8 MiB, 5,000 destinations, prices up to 1,000 a minute with six places, and a threshold up to 100% with two.
+- An upload may have 2 GiB, 20 million lines of up to 64 KiB with their endings, and 5,000 charges, counting credits. Those above zero may add up to 10 billion, and a credit may be as large. An agreement may have 8 MiB, 5,000 destinations, prices up to 1,000 a minute with six places, and a threshold up to 100% with two.
 - A partner may have 4 uploads under way, 100 invoices for a month, 2,000 in all, and 16 GiB of unmatched lines. Its saved reviews may list 1,000,000 destinations between them.
