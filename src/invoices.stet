@@ -12,7 +12,7 @@ import ./rating { ReasonCounts }
 import ./review { Finding }
 import ./state { database, Invoice, State }
 import ./terms { Percent, Price }
-import ./variance { Amount, Expected }
+import ./variance { Amount, Expected, SignedAmount }
 
 pub fn add_routes(edit router: http.Router<Text>) {
   router.with(access.for_partners_and_finance, group => {
@@ -35,7 +35,7 @@ data FindingView {
   seconds: Int,
   price_per_minute: Price?,
   expected: Expected,
-  invoiced: Amount,
+  invoiced: SignedAmount,
   disputed: Amount,
 }
 

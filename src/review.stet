@@ -4,14 +4,17 @@ import server/store
 import ./rating { CallCount, ReasonCounts, Tally }
 import ./terms { DestinationName, Percent, max_destinations }
 import ./timeline { Span }
-import ./variance { Amount, Money, Usage }
+import ./variance { Amount, Money, SignedAmount, Usage }
 
-// One line of an invoice. If several name the same destination, they're added up.
-pub data Charge { destination: DestinationName, amount: Amount }
+// One line of an invoice, which is a credit if it's below zero. If several name the same
+// destination, they're added up.
+pub data Charge { destination: DestinationName, amount: SignedAmount }
 
 pub type Charges = List<Charge>
-  where it.size <= max_destinations and Amount.of(it.sum(charge => charge.amount)) is not none,
-    "may be at most 5,000 charges, which add up to at most 10,000,000,000"
+  where it.size <= max_destinations
+      and Amount.of(it.sum(charge => max(charge.amount, 0))) is not none
+      and it.sum(charge => charge.amount) >= 0,
+    "may be at most 5,000 charges, which add up to at most 10,000,000,000 without the credits, and to at least 0 with them"
 
 pub Charge is Json
 
@@ -21,11 +24,12 @@ pub data Finding {
   is_agreed: Bool,
   calls: CallCount,
   usage: Usage,
-  invoiced: Amount = 0,
+  invoiced: SignedAmount = 0,
   disputed: Amount = 0,
 }
 
-// `findings` has each destination that was called or charged for. The totals are of those.
+// `findings` has each destination that was called, or whose charges don't add up to zero. The
+// totals are of those.
 pub type Review {
   pub readonly threshold_percent: Percent,
   pub readonly findings: List<Finding>,
@@ -87,45 +91,70 @@ spec fn includes(findings: [Finding], destination: Str) -> Bool {
   any finding in findings { finding.destination == destination }
 }
 
+// Credits for some destinations have left the invoice's total below the disputes of the others.
+pub data OverCredited { invoiced: Money, disputed: Money }
+
 pub fn Review.new(charges: Charges, tally: Tally) -> Review {
-  claim result.threshold_percent == tally.agreement.threshold_percent
-  claim every finding in result.findings {
-    variance.is_the_excess(
-      finding.disputed, finding.invoiced, finding.usage, result.threshold_percent,
-    )
+  claim if succeeds {
+    result.threshold_percent == tally.agreement.threshold_percent
+      and every finding in result.findings {
+        variance.is_the_excess(
+          finding.disputed, finding.invoiced, finding.usage, result.threshold_percent,
+        )
+      }
   }
 
-  // Each destination that was called or charged for appears once, with its own calls and charges.
-  claim are_distinct(result.findings)
-  claim every traffic in tally.traffic {
-    traffic.calls == 0 or includes(result.findings, traffic.name)
+  // Each destination that was called, or whose charges don't add up to zero, appears once, with its
+  // own calls and charges.
+  claim if succeeds { are_distinct(result.findings) }
+  claim if succeeds {
+    every traffic in tally.traffic {
+      traffic.calls == 0 or includes(result.findings, traffic.name)
+    }
   }
 
-  claim every charge in charges {
-    charge.amount == 0 or includes(result.findings, charge.destination)
+  claim if succeeds {
+    every charge in charges {
+      charged_for(charge.destination, charges) == 0 or includes(result.findings, charge.destination)
+    }
   }
 
-  claim every finding in result.findings { finding.has_own_usage(tally) }
-  claim every finding in result.findings {
-    finding.invoiced == charged_for(finding.destination, charges)
+  claim if succeeds {
+    every finding in result.findings { finding.has_own_usage(tally) }
   }
 
-  claim result.invoiced == result.findings.sum(finding => finding.invoiced)
-  claim result.invoiced == charges.sum(charge => charge.amount)
-  claim result.matched == result.findings.sum(finding => finding.calls)
-  claim result.lines == tally.lines and result.unmatched == tally.unmatched
-  claim if tally.agreement.dated_calls {
-    result.span == tally.timeline.span and result.unmatched_by_reason == tally.unmatched_by_reason
-  } else {
-    result.span is none and result.unmatched_by_reason is none
+  claim if succeeds {
+    every finding in result.findings {
+      finding.invoiced == charged_for(finding.destination, charges)
+    }
+  }
+
+  claim if succeeds {
+    result.invoiced == result.findings.sum(finding => finding.invoiced)
+      and result.invoiced == charges.sum(charge => charge.amount)
+      and result.matched == result.findings.sum(finding => finding.calls)
+      and result.lines == tally.lines
+      and result.unmatched == tally.unmatched
+  }
+
+  claim if succeeds {
+    if tally.agreement.dated_calls {
+      result.span == tally.timeline.span and result.unmatched_by_reason == tally.unmatched_by_reason
+    } else {
+      result.span is none and result.unmatched_by_reason is none
+    }
   }
 
   threshold_percent = tally.threshold_percent
   findings = judge(match_up(charges, tally), threshold_percent)
+  invoiced = findings.sum(finding => finding.invoiced)
+  disputed = findings.sum(finding => finding.disputed)
+  if disputed > invoiced { fail OverCredited { invoiced, disputed } }
+
   Review {
     threshold_percent,
-    invoiced: findings.sum(finding => finding.invoiced),
-    disputed: findings.sum(finding => finding.disputed),
+    invoiced,
+    disputed,
     lines: tally.lines,
     matched: findings.sum(finding => finding.calls),
     unmatched: tally.unmatched,
@@ -135,11 +164,14 @@ pub fn Review.new(charges: Charges, tally: Tally) -> Review {
   }
 }
 
-// Works out each dispute, and leaves out the destinations that had no calls and no charge.
+// Works out each dispute, and leaves out the destinations that had no calls and come to zero.
 fn judge(findings: [Finding], threshold_percent: Percent) -> List<Finding> {
   claim result.sum(finding => finding.invoiced) == findings.sum(finding => finding.invoiced)
   claim result.sum(finding => finding.calls) == findings.sum(finding => finding.calls)
-  claim result.sum(finding => finding.disputed) <= result.sum(finding => finding.invoiced)
+  claim if every given in findings { given.invoiced >= 0 } {
+    result.sum(finding => finding.disputed) <= result.sum(finding => finding.invoiced)
+  }
+
   claim every finding in result {
     variance.is_the_excess(finding.disputed, finding.invoiced, finding.usage, threshold_percent)
   }
@@ -154,7 +186,7 @@ fn judge(findings: [Finding], threshold_percent: Percent) -> List<Finding> {
 
   claim if are_distinct(findings) { are_distinct(result) }
 
-  findings.filter(finding => finding.calls > 0 or finding.invoiced > 0).map(finding => {
+  findings.filter(finding => finding.calls > 0 or finding.invoiced != 0).map(finding => {
     disputed = variance.disputed(finding.invoiced, finding.usage, threshold_percent)
     Finding { ..finding, disputed }
   })

@@ -10,7 +10,7 @@ const agreement = Agreement {
   ],
 }
 
-fn review_of(charged: [(Str, Amount)], lines: [Str]) -> Review {
+fn review_of(charged: [(Str, SignedAmount)], lines: [Str]) -> Review {
   var tally = Tally.new(agreement, december)
   for line in lines { _ = tally.add_line(line) }
   charges = charged.map(((destination, amount)) => Charge { destination, amount })
@@ -40,6 +40,34 @@ test "a charge with no calls, or for a destination that wasn't agreed, is all di
 
 test "calls that weren't charged for are shown, and accepted" {
   expect review_of([], ["33,60"]).outcome() == "France 0.00 of 0.00"
+}
+
+test "a credit is added to its own destination's charges, wherever it comes" {
+  var charged: List<(Str, SignedAmount)> = [("UK", 100), ("UK", 15)]
+  charged.insert(each(0..3), ("UK", -5))
+  expect review_of(charged, ["44,6000"]).outcome() == "UK 8.00 of 110.00"
+}
+
+test "a destination that adds up to zero is only listed if it has calls" {
+  charged: List<(Str, SignedAmount)> = [
+    ("UK", 1),
+    ("Spain", 2),
+    ("Mars", -3),
+    ("UK", -1),
+    ("Spain", -2),
+    ("Mars", 3),
+  ]
+  expect review_of(charged, ["44,60"]).outcome() == "UK 0.00 of 0.00"
+}
+
+test "credits may bring the total down to what's disputed, and no further" {
+  review = review_of([("UK", 110), ("Refund", -102)], ["44,6000"])
+  expect review.outcome() == "UK 8.00 of 110.00, Refund 0.00 of -102.00"
+  expect review.invoiced == 8 and review.disputed == 8
+  expect review_of(
+    [("UK", 110), (each("Refund", "France"), -102.01)],
+    ["44,6000"],
+  ) fails OverCredited { invoiced: 7.99, disputed: 8 }
 }
 
 table Place | title: Str | prefix: Str | cents_a_minute: Int {

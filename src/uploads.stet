@@ -85,7 +85,13 @@ fn receive(
       rows => unmatched.add(rows) catch e { fail e.no_effect_error() },
     )
 
-    reviewed = Review.new(bill.charges, tally)
+    reviewed = Review.new(bill.charges, tally) catch over {
+      fail invalid(
+        "charges",
+        "add up to {over.invoiced}, which is less than the {over.disputed} that we would dispute. Correct the charges that are too high, or move a credit to another invoice",
+      )
+    }
+
     save(caller, allowed, bill, agreement, reviewed, edit unmatched)
   })
 }

@@ -95,7 +95,8 @@ test "a bad form is refused by its field, and leaves the earlier review" with sc
       (Upload { month: "2027-13" }, "month"),
       (Upload { charges: "UK,2" }, "charges"),
       (Upload { charges: "[{huge},{huge}]" }, "charges"),
-      (Upload { charges: `[{"destination":"UK","amount":-1}]` }, "charges[0].amount"),
+      (Upload { charges: `[{"destination":"UK","amount":-1}]` }, "charges"),
+      (Upload { charges: `[{"destination":"UK","amount":-10000000001}]` }, "charges[0].amount"),
       (Upload { charges: `[{"destination":"UK","amount":1.005}]` }, "charges[0].amount"),
       (Upload { extract: "44,1\n" + "4".repeat(extract.max_line_bytes + 1) }, "extract"),
     ]

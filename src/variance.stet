@@ -9,6 +9,7 @@ pub const max_call_seconds = 7 * 24 * 3_600
 
 pub type Money = Decimal(2)
 pub type Amount = Money where 0 <= it <= 10_000_000_000
+pub type SignedAmount = Money where -10_000_000_000 <= it <= 10_000_000_000
 pub type Seconds = Int where 0 <= it <= max_calls * max_call_seconds
 
 // The time that was spent on calls to one destination, and its agreed price.
@@ -20,7 +21,7 @@ const hundred_percent: Percent = 100
 
 // The spec's formula, invoiced − expected × (1 + threshold), in six-billionths of a cent. In that
 // unit it's always a whole number.
-spec fn exact_excess(invoiced: Amount, usage: Usage, threshold: Percent) -> Int {
+spec fn exact_excess(invoiced: SignedAmount, usage: Usage, threshold: Percent) -> Int {
   invoiced.units * 6_000_000_000
     - usage.seconds * usage.price_per_minute.units * (10_000 + threshold.units)
 }
@@ -28,7 +29,7 @@ spec fn exact_excess(invoiced: Amount, usage: Usage, threshold: Percent) -> Int 
 // Whether `disputed` is that excess rounded down to a cent, or zero if the excess is negative.
 pub spec fn is_the_excess(
   disputed: Amount,
-  invoiced: Amount,
+  invoiced: SignedAmount,
   usage: Usage,
   threshold: Percent,
 ) -> Bool {
@@ -37,9 +38,9 @@ pub spec fn is_the_excess(
   disputed.units * 6_000_000_000 <= excess < (disputed.units + 1) * 6_000_000_000
 }
 
-pub fn disputed(invoiced: Amount, usage: Usage, threshold: Percent) -> Amount {
+pub fn disputed(invoiced: SignedAmount, usage: Usage, threshold: Percent) -> Amount {
   claim is_the_excess(result, invoiced, usage, threshold)
-  claim result <= invoiced
+  claim if invoiced < 0 { result == 0 } else { result <= invoiced }
 
   // A dispute never leaves the partner with less than the agreed price of its calls.
   claim if result > 0 {
@@ -47,7 +48,7 @@ pub fn disputed(invoiced: Amount, usage: Usage, threshold: Percent) -> Amount {
   }
 
   // We never accept a charge for nothing.
-  claim if usage.seconds == 0 { result == invoiced }
+  claim if usage.seconds == 0 and invoiced >= 0 { result == invoiced }
 
   scale = i128(parts_per_cent) * hundred_percent.units
   allowed = usage.cost_in_parts() * (hundred_percent.units + threshold.units)

@@ -20,6 +20,11 @@ test "the result is rounded down, and nothing before it is rounded" {
   expect disputed(10.22, usage, 2) == 0.01
 }
 
+test "nothing is disputed of a credit, with or without calls" {
+  usage = Usage { ..hundred, seconds: each(0, 60_000, max_calls * max_call_seconds) }
+  expect disputed(each(-0.01, -110, -10_000_000_000), usage, 2) == 0
+}
+
 test "the largest amounts are in range" {
   most = Usage { seconds: max_calls * max_call_seconds, price_per_minute: 1_000 }
   expect most.expected() == 201_600_000_000_000
