@@ -64,11 +64,14 @@ fn Start.time_in(self, period: Period) -> Text {
 
 data Call { place: Place, seconds: u8, start: Start }
 
+// Few are credits, so that most invoices add up to enough to be reviewed.
+type Cents = Int where -40 <= it <= 255
+
 // The extract has the junk first, and then the calls.
 data Bill {
   number: Number,
   period: Period,
-  cents: List<(Place, u8)>,
+  cents: List<(Place, Cents)>,
   junk: List<Junk>,
   calls: List<Call>,
 }
@@ -84,11 +87,13 @@ type Steps = List<Step> where it.size <= 10
 
 data Dispute { place: Place, calls: Int, seconds: Int, invoiced: Int, disputed: Int }
 
-// `unmatched` has each line's number and reason, and `starts` has those of the dated calls that
-// count.
+// `listed` has each destination of the review with its invoiced amount, `unmatched` has each line's
+// number and reason, and `starts` has those of the dated calls that count.
 data Outcome {
   period: Period,
   tariff: Tariff,
+  invoiced: Int,
+  listed: List<(Place, Int)>,
   disputes: List<Dispute>,
   unmatched: List<(Int, Text)>,
   starts: List<Text>,
@@ -113,7 +118,15 @@ fn Tariff.json(self) -> Text {
   "\{\"threshold_percent\":{@percent},\"dated_calls\":{@is_dated},\"destinations\":[{destinations.join(",")}]}"
 }
 
-fn money(cents: Int) -> Text { "{cents / 100}.{(cents % 100).zero_pad(2)}" }
+fn money(cents: Int) -> Text {
+  if cents < 0 { "-{money(-cents)}" } else { "{cents / 100}.{(cents % 100).zero_pad(2)}" }
+}
+
+fn Bill.total(self) -> Int { @cents.sum(charge => charge.1) }
+
+fn Bill.total_for(self, place: Place) -> Int {
+  @cents.filter(charge => charge.0 == place).sum(charge => charge.1)
+}
 
 fn Bill.upload(self) -> Upload {
   charges = @cents.map(((place, cents)) => {
@@ -164,7 +177,7 @@ fn Bill.outcome(self, tariff: Tariff, now: Str) -> Outcome {
   disputes = Place.all.filter_map(place => {
     own = rated.filter(call => call.0 == place)
     seconds = own.sum(call => call.1)
-    invoiced = @cents.filter(charge => charge.0 == place).sum(charge => Int(charge.1))
+    invoiced = @total_for(place)
     allowed = seconds * (tariff.price(place) else 0) * (100 + tariff.percent)
     disputed = (invoiced * 6_000 - allowed).floor_div(6_000)
     if disputed > 0 {
@@ -174,8 +187,11 @@ fn Bill.outcome(self, tariff: Tariff, now: Str) -> Outcome {
     }
   })
 
+  listed = Place.all
+    .map(place => (place, @total_for(place)))
+    .filter(((place, invoiced)) => invoiced != 0 or rated.any(call => call.0 == place))
   starts = matched.filter(_ => tariff.is_dated).map(call => call.start.time_in(@period))
-  Outcome { period: @period, tariff, disputes, unmatched, starts }
+  Outcome { period: @period, tariff, invoiced: @total(), listed, disputes, unmatched, starts }
 }
 
 fn Outcome.overlaps(self, other: Outcome) -> Bool {
@@ -207,6 +223,12 @@ fn Model.upload(edit self, script: TestClient, carrier: Carrier, bill: Bill) {
   since = checkpoint()
   reply = send_invoice(script, bill.upload())
   wait(1s)
+  if bill.total() < 0 {
+    expect reply.status() == 400 and reply.text_at("field") == "charges"
+    expect since.outgoing_calls("MAIL").is_empty()
+    return
+  }
+
   if Int(bill.period) > Int(@this_month) {
     expect reply.status() == 400 and reply.text_at("field") == "month"
     expect since.outgoing_calls("MAIL").is_empty()
@@ -231,6 +253,12 @@ fn Model.upload(edit self, script: TestClient, carrier: Carrier, bill: Bill) {
     return
   }
 
+  if outcome.disputes.sum(dispute => dispute.disputed) > outcome.invoiced {
+    expect reply.status() == 400 and reply.text_at("field") == "charges"
+    expect since.outgoing_calls("MAIL").is_empty()
+    return
+  }
+
   for (owner, number), other in @outcomes {
     if owner != carrier or number == bill.number or not other.overlaps(outcome) { continue }
     expect reply.status() == 409 and reply.text_at("message").ends_with("invoice {number.name}")
@@ -246,6 +274,7 @@ fn Model.upload(edit self, script: TestClient, carrier: Carrier, bill: Bill) {
   email = last_as_reply(since.outgoing_calls("MAIL {carrier.id}@example.com"))
   verdict = if outcome.disputes.is_empty() { "accepted" } else { "{outcome.disputed()} disputed" }
   expect email.header("subject") == "Invoice {bill.number.name}: {verdict}"
+  expect email.body.contains(" of the {money(outcome.invoiced)} invoiced.")
 
   listed = email.body.lines().filter(line => line.starts_with("- "))
   expect listed.map(line => copy line.cut(',').0).sorted()
@@ -273,6 +302,14 @@ fn Model.check_reviews(self, script: TestClient, carrier: Carrier) {
     saved = script.get("{path}/{number.name}")
     expect saved.text_at("month") == outcome.period.text
     expect saved.json_at("disputed") == outcome.disputed()
+    expect saved.json_at("invoiced") == money(outcome.invoiced)
+    listed = List.filled_by(saved.int_at("destinations.size"), at => {
+      (saved.text_at("destinations.{at}.destination"), saved.json_at("destinations.{at}.invoiced"))
+    })
+
+    expect listed.sorted()
+      == outcome.listed.map(((place, cents)) => (copy place.title, money(cents))).sorted()
+
     rows = csv.rows(script.get("{path}/{number.name}/unmatched.csv").body, ',')
     expect rows[1..].map(row => row[..2].join(" "))
       == outcome.unmatched.map(((line, reason)) => "{line} {reason}")
@@ -355,4 +392,20 @@ test "one month's dated invoices agree with a plain model" (period: Period, bill
   })
 
   compare_with_model([Step.agree(:acme, :january, :dated)] + uploads)
+}
+
+// Charges that are drawn freely seldom cancel out, or leave a total that's near what's disputed.
+type FewCents = Int where -3 <= it <= 5
+type SmallInvoices = List<List<(Place, FewCents)>> where it.size <= 6
+
+test "small charges and credits agree with a plain model" (tariff: Tariff, invoices: SmallInvoices)
+    with scenarios {
+  set_time_limit(5m)
+  calls: List<Call> = [Call { place: :uk, seconds: 60, start: :tenth }]
+  uploads = invoices.map(charges => {
+    cents: List<(Place, Cents)> = charges.map(((place, few)) => (place, Cents(few)))
+    Step.upload(:acme, Bill { number: :a, period: :december, cents, junk: [], calls })
+  })
+
+  compare_with_model([Step.agree(:acme, :january, tariff)] + uploads)
 }

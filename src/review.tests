@@ -1,3 +1,4 @@
+import sim
 import ./scenes { december }
 import ./terms { Agreement, Destination }
 
@@ -97,4 +98,31 @@ test "each destination gets its own charges and calls" (
   }
 
   expect review.unmatched == made.count(each => each.0 is :mars)
+}
+
+test "a credit never makes a dispute larger" (
+  charged: List<(Place, u16)>,
+  credits: List<(Place, u8)>,
+  made: List<(Place, u8)>,
+) {
+  texts = made.map(((place, seconds)) => "{place.prefix}123,{seconds}")
+  lines = texts.map(line => line[..])
+  var charges = charged.map(((place, cents)) => (place.title, SignedAmount.units(Int(cents))))
+  var before = review_of(charges, lines)
+  for (place, cents) in credits {
+    if cents > before.invoiced.units { continue }  // The charges would add up to less than zero.
+
+    charges.insert(Sim.below(charges.size + 1), (place.title, SignedAmount.units(-Int(cents))))
+    after = review_of(charges, lines) catch OverCredited(over) {
+      expect over.invoiced < over.disputed <= before.disputed
+      return
+    }
+
+    expect after.disputed <= before.disputed
+    expect after.disputes().all(later => before.findings.any(earlier => {
+      earlier.destination == later.destination and earlier.disputed >= later.disputed
+    }))
+
+    before = after
+  }
 }
