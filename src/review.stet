@@ -95,6 +95,12 @@ spec fn includes(findings: [Finding], destination: Str) -> Bool {
 pub data OverCredited { invoiced: Money, disputed: Money }
 
 pub fn Review.new(charges: Charges, tally: Tally) -> Review {
+  // It only fails if the disputes come to more than the charges, and that takes a credit.
+  claim fails
+    == (judge(match_up(charges, tally), tally.threshold_percent).sum(finding => finding.disputed)
+      > charges.sum(charge => charge.amount))
+  claim if every charge in charges { charge.amount >= 0 } { succeeds }
+
   claim if succeeds {
     result.threshold_percent == tally.agreement.threshold_percent
       and every finding in result.findings {
@@ -107,6 +113,10 @@ pub fn Review.new(charges: Charges, tally: Tally) -> Review {
   // Each destination that was called, or whose charges don't add up to zero, appears once, with its
   // own calls and charges.
   claim if succeeds { are_distinct(result.findings) }
+  claim if succeeds {
+    every finding in result.findings { finding.calls > 0 or finding.invoiced != 0 }
+  }
+
   claim if succeeds {
     every traffic in tally.traffic {
       traffic.calls == 0 or includes(result.findings, traffic.name)
@@ -255,4 +265,90 @@ spec fn are_positions(positions: Map<Text, Size>, findings: [Finding]) -> Bool {
   }
 
   has_all and has_no_others
+}
+
+// Whether `earlier` disputes at least as much for the finding's destination.
+spec fn Finding.is_no_worse_than(self, earlier: [Finding]) -> Bool {
+  @disputed == 0 or any other in earlier {
+    other.destination == @destination and @disputed <= other.disputed
+  }
+}
+
+// Adding a credit, anywhere among the charges, makes no destination's dispute larger, nor the
+// total.
+pub proof fn credit_raises_no_dispute(charges: Charges, credited: Charges, at: Size, tally: Tally) {
+  require at < credited.size and credited[at].amount < 0 and credited.without(at) == charges
+  require tally.agreement.is_unambiguous()
+  require Review.new(charges, tally) succeeds and Review.new(credited, tally) succeeds
+
+  claim every finding in Review.new(credited, tally).findings {
+    finding.is_no_worse_than(Review.new(charges, tally).findings)
+  }
+
+  claim Review.new(credited, tally).disputed <= Review.new(charges, tally).disputed
+
+  before = Review.new(charges, tally)
+  after = Review.new(credited, tally)
+  prove every finding in after.findings { finding.is_no_worse_than(before.findings) } by {
+    credit_lowers_charge(finding.destination, credited, at)
+    lower_charge_is_no_worse(finding, charges, tally, before.findings)
+  }
+
+  total_is_no_worse(after.findings, before.findings)
+}
+
+proof fn credit_lowers_charge(destination: Str, charges: [Charge], at: Size) {
+  require at < charges.size and charges[at].amount < 0
+  claim charged_for(destination, charges) <= charged_for(destination, charges.without(at))
+}
+
+proof fn lower_charge_is_no_worse(
+  later: Finding,
+  charges: [Charge],
+  tally: Tally,
+  earlier: [Finding],
+) {
+  require tally.agreement.is_unambiguous()
+  require later.has_own_usage(tally) and later.invoiced <= charged_for(later.destination, charges)
+  require variance.is_the_excess(
+    later.disputed, later.invoiced, later.usage, tally.threshold_percent,
+  )
+  require every charge in charges {
+    charged_for(charge.destination, charges) == 0 or includes(earlier, charge.destination)
+  }
+
+  require every finding in earlier {
+    finding.has_own_usage(tally)
+      and finding.invoiced == charged_for(finding.destination, charges)
+      and variance.is_the_excess(
+        finding.disputed, finding.invoiced, finding.usage, tally.threshold_percent,
+      )
+  }
+
+  claim later.is_no_worse_than(earlier)
+
+  if later.disputed > 0 {
+    prove later.invoiced > 0
+    prove any charge in charges { charge.destination == later.destination }
+    prove includes(earlier, later.destination)
+    if earlier.find_where(other => other.destination == later.destination) is some(at) {
+      prove earlier[at].usage == later.usage
+      prove later.disputed <= earlier[at].disputed
+    }
+  }
+}
+
+proof fn total_is_no_worse(later: [Finding], earlier: [Finding]) {
+  require are_distinct(later) and every finding in later { finding.is_no_worse_than(earlier) }
+  claim later.sum(finding => finding.disputed) <= earlier.sum(finding => finding.disputed)
+
+  last = later.last() else return
+  rest = later[..later.size - 1]
+  if earlier.find_where(
+    other => other.destination == last.destination and last.disputed <= other.disputed
+  ) is some(at) {
+    total_is_no_worse(rest, earlier.without(at))
+  } else {
+    total_is_no_worse(rest, earlier)
+  }
 }
