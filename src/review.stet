@@ -290,16 +290,10 @@ pub proof fn credit_raises_no_dispute(charges: Charges, credited: Charges, at: S
   before = Review.new(charges, tally)
   after = Review.new(credited, tally)
   prove every finding in after.findings { finding.is_no_worse_than(before.findings) } by {
-    credit_lowers_charge(finding.destination, credited, at)
     lower_charge_is_no_worse(finding, charges, tally, before.findings)
   }
 
   total_is_no_worse(after.findings, before.findings)
-}
-
-proof fn credit_lowers_charge(destination: Str, charges: [Charge], at: Size) {
-  require at < charges.size and charges[at].amount < 0
-  claim charged_for(destination, charges) <= charged_for(destination, charges.without(at))
 }
 
 proof fn lower_charge_is_no_worse(
