@@ -40,6 +40,15 @@ for _ in $(seq 200); do cat part.csv; done >calls.csv
 upload calls.csv >review.json
 expect review.json '"invoiced":200000.00,"disputed":6200.00,"lines":20000000,"matched":19000000,"unmatched":1000000,'
 
+# Half of these 5,000 charges are credits, and the others add up to exactly ten billion.
+awk 'BEGIN {
+  printf "[{\"destination\":\"to 1000\",\"amount\":-9999904997}"
+  for (d = 1001; d < 5999; d++) printf ",{\"destination\":\"to %d\",\"amount\":%d}", d, (d < 3500 ? 38 : -1)
+  print ",{\"destination\":\"to 1000\",\"amount\":9999905038}]"
+}' >credits.json
+test "$(send_invoice acme "$key" INV-2 2027-01 credits.json calls.csv)" = 201
+expect reply.json '"invoiced":92504.00,"disputed":2.24,"lines":20000000,'
+
 echo "10000004567,60" >>calls.csv
 upload calls.csv >refusal.json
 expect refusal.json 'over 20000000 lines'
@@ -50,6 +59,7 @@ start
 call "$key" /partners/acme/invoices/INV-1 -f >saved.json
 expect saved.json '"revision":1,'
 expect saved.json '"disputed":6200.00,'
+test "$(call "$key" /partners/acme/invoices/INV-2 -f | grep -o '"invoiced":-1.00,' | wc -l)" -eq 2499
 expect server.log 'to 5999: 1.24 disputed'
 test "$(call "$key" /partners/acme/invoices/INV-1/unmatched.csv -f | wc -l)" -eq 1000001
 test "$(call "$token" /disputes/2027-01 -f | grep -c ',38.0000,2.00,40.00,1.24')" -eq 5000
