@@ -46,6 +46,24 @@ An extract gets 400 with the field `extract` if it has at least one line, and ev
 
 A refused upload changes nothing, and isn't mailed.
 
+### Credits
+
+A charge whose `amount` is negative is a credit. This invoice has a discount on its mobile calls and a refund, so it comes to 9.04. UK mobile has 12.00 invoiced, and 1.80 of that is disputed:
+
+    curl -H "$acme" $url/partners/acme/invoices -F number=INV-1 -F month=2027-01 \
+      -F 'charges=[{"destination": "UK", "amount": 2.04}, {"destination": "UK mobile", "amount": 15.00},
+        {"destination": "UK mobile", "amount": -3.00}, {"destination": "Refund for December", "amount": -5.00}]' \
+      -F extract=@calls.csv
+
+**Put a refund for an earlier invoice under a name of its own,** which isn't in the agreement. A credit under a destination's name is added to that destination's charges before they're compared with its calls, so it can hide an overcharge.
+
+A destination that comes to less than zero is shown with its minus sign, as accepted. One that comes to exactly zero is left out, unless it has calls. The invoiced total is net of credits. The mail and the sheet list only disputed destinations.
+
+A credit is in whole cents, down to -10,000,000,000, and counts toward an invoice's 5,000 charges. An upload gets 400 with the field `charges` if:
+- The charges add up to less than zero. We don't take a credit note by itself.
+- Those above zero add up to over 10,000,000,000, whatever the credits are.
+- Its credits leave a total that's less than what we would dispute, since we never dispute more than was invoiced. A refund of 13.00 above would leave 1.04 invoiced and 1.80 disputed. The partner has to correct the charge, or move the credit to another invoice.
+
 ### Dated calls
 
 If the agreement has `"dated_calls": true`, each call is paid for once, in the month in which it was made. It's false if it's left out, and then none of this section applies.
@@ -109,8 +127,9 @@ The proofs take Stet's libraries at their word, including the store and its keys
 | A dated review's counts by reason add up to its unmatched lines, and each line is counted under the reason that it's listed with. A review without dated calls has no counts and no span. | Which reason a line gets, and showing the span and the counts in the JSON and the mail, are only tested. |
 | An extract is only reviewed if it's empty or one of its lines is a call, and that check refuses no other extract. | Reading a line's number, seconds and start, the 400 and its message, and that a refusal changes nothing are only tested. |
 | The list of unmatched lines gets a row for each one, with its number and text, and for no other line. | The reason, writing the CSV, and saving and sending the file are only tested. |
-| A review has each destination that was called or charged for once, with its own calls, seconds, price and charges. Its disputed amount is exactly the spec's formula, and never cuts into the agreed price of its calls. | The JSON that shows a review is only tested. |
-| A review's totals are the sums of its destinations, its invoiced total is the sum of the charges, and the total disputed is never more than that. | |
+| A review has each destination that was called, or whose charges don't add up to zero, once, and no other. Each has its own calls, seconds, price and charges, credits included. Its disputed amount is exactly the spec's formula, and never cuts into the agreed price of its calls. | The JSON that shows a review is only tested. |
+| A review's totals are the sums of its destinations, its invoiced total is the sum of the charges, credits included, and the total disputed is never more than that. That last rule is checked on every upload. The check only refuses an invoice that would break it, and never one that has no credit. | The limits on the charges, the 400 and its message are only tested. |
+| If an invoice is reviewed both with and without a credit, wherever that is among its charges, the credit makes no destination's dispute larger, nor the total. | |
 | Saving a review under a number that the partner has used replaces the earlier one, adds no row, and touches no other invoice. The job that mails it is added in the same change. | Surviving a crash, a full disk and simultaneous uploads is only tested. |
 | A month's sheet has one row for each disputed destination of each review that's saved for that month, and no other, with its partner, invoice, destination, and invoiced and disputed amounts. It's passed on a review at a time. | The other columns, the header, and writing and sending the CSV are only tested. |
 | A mail goes only to the invoice's partner, is about the revision that's saved when it's made, and lists each of its disputed destinations with the amount, and no other. | Its subject and other sentences, and trying again after an outage, are only tested. |
@@ -127,6 +146,6 @@ It's also proved that no route saves an agreement in which two destinations shar
 
 **Only checked at each change:** a partner stays within its number of invoices, and of destinations in their reviews.
 
-**Tested on the whole server:** src/model.tests compares the reviews, the unmatched lines, the mail and the sheets with a plain model, over generated uploads with and without dated calls, changes of agreement or of the clock, and crashes. src/dated_calls.tests sends the same calls in several invoices at once. src/main.tests injects faults, calls every route as the wrong caller, and checks that one partner's replies are the same with and without another's invoices. test/largest.sh sends the built server 20 million calls, which it rates in 3 to 6 seconds. test/largest-dated.sh sends 20 million dated ones to a server that has 256 MB. test/greedy-partner.sh checks that one partner can't fill its memory, and test/largest-sheet.sh downloads a sheet that wouldn't fit there.
+**Tested on the whole server:** src/model.tests compares the reviews, the unmatched lines, the mail and the sheets with a plain model, over generated uploads with and without credits and dated calls, changes of agreement or of the clock, and crashes. src/dated_calls.tests sends the same calls in several invoices at once. src/main.tests injects faults, calls every route as the wrong caller, and checks that one partner's replies are the same with and without another's invoices. test/largest.sh sends the built server 20 million calls, which it rates in 3 to 6 seconds. test/largest-dated.sh sends 20 million dated ones to a server that has 256 MB. test/greedy-partner.sh checks that one partner can't fill its memory, and test/largest-sheet.sh downloads a sheet that wouldn't fit there.
 
 **Only tried by hand:** mail over TLS with `SMTP_LOGIN`, to a stand-in for a relay, and the limits of 2 GiB for an upload and 16 GiB of unmatched lines. No real relay has been tried.
