@@ -115,32 +115,39 @@ Whoever makes a key sees it, and it keeps working after they're removed. So an a
 
 ## How sure it is
 
-The proofs take Stet's libraries at their word, including the store and its keys. They say what happens if a call succeeds, so that valid requests are accepted is only tested.
+The proofs assume that Stet's libraries are right, including the store and its keys. They cover the work between reading a request and writing its reply. So for every rule below, these are **only tested**:
+- Reading the form and its charges, each line's number, seconds and start, and the clock.
+- That a valid request is accepted, and that a refused one gets the right status and message and changes nothing.
+- Writing and sending the JSON, the CSV and the mail.
 
 **Proved, for every input:**
 
 | What | Where the proof stops |
 |-|-|
-| An upload is reviewed under its partner's latest agreement that begins in or before its month, with that agreement's prices and threshold. | Reading the form and its fields, and handing the finished review to the store, are only tested. |
-| Each line of the extract counts once, wherever the chunks end. A call and its seconds go to the destination with the longest prefix of its number, and to no other. With dated calls, that's just if it starts in the invoice's month, no later than the upload began, and isn't the same as an earlier matched call. Any other line is unmatched, so matched plus unmatched is the number of lines in the extract. | Reading a line's number, seconds and start, and telling when the upload began, are only tested. |
-| No dated call counts twice in one extract. The review's span runs from the first matched call's start to the last's and covers them all, so reviews whose spans don't overlap have no call in common. At most 10,000 calls are kept to find duplicates, and that check only refuses a call that's out of order or is its second's 10,001st. | That one call reads the same however it's written, and the 400 and its message, are only tested. |
-| A dated review's counts by reason add up to its unmatched lines, and each line is counted under the reason that it's listed with. A review without dated calls has no counts and no span. | Which reason a line gets, and showing the span and the counts in the JSON and the mail, are only tested. |
-| An extract is only reviewed if it's empty or one of its lines is a call, and that check refuses no other extract. | Reading a line's number, seconds and start, the 400 and its message, and that a refusal changes nothing are only tested. |
-| The list of unmatched lines gets a row for each one, with its number and text, and for no other line. | The reason, writing the CSV, and saving and sending the file are only tested. |
-| A review has each destination that was called, or whose charges don't add up to zero, once, and no other. Each has its own calls, seconds, price and charges, credits included. Its disputed amount is exactly the spec's formula, and never cuts into the agreed price of its calls. | The JSON that shows a review is only tested. |
-| A review's totals are the sums of its destinations, its invoiced total is the sum of the charges, credits included, and the total disputed is never more than that. That last rule is checked on every upload. The check only refuses an invoice that would break it, and never one that has no credit. | The limits on the charges, the 400 and its message are only tested. |
-| If an invoice is reviewed both with and without a credit, wherever that is among its charges, the credit makes no destination's dispute larger, nor the total. | |
-| Saving a review under a number that the partner has used replaces the earlier one, adds no row, and touches no other invoice. The job that mails it is added in the same change. | Surviving a crash, a full disk and simultaneous uploads is only tested. |
-| A month's sheet has one row for each disputed destination of each review that's saved for that month, and no other, with its partner, invoice, destination, and invoiced and disputed amounts. It's passed on a review at a time. | The other columns, the header, and writing and sending the CSV are only tested. |
-| A mail goes only to the invoice's partner, is about the revision that's saved when it's made, and lists each of its disputed destinations with the amount, and no other. | Its subject and other sentences, and trying again after an outage, are only tested. |
-| A caller who isn't finance only gets past the check for their own partner. Looking up a review or its unmatched lines gives the same answer or refusal whatever other partners' invoices are, and a list has only the partner's own. | Signing in, that each route uses that check, and a list's paging are only tested. Nothing checks timing. |
+| An upload is reviewed with the prices and threshold of its partner's latest agreement that begins in or before its month. | Handing the finished review to the store is only tested. |
+| Each line of the extract counts once, as matched or unmatched. A matched call and its seconds go to the destination with the longest prefix of its number, and to no other. | |
+| A dated call is matched just when it has a destination, starts in the invoice's month and no later than the upload began, and isn't the same as an earlier matched call. So none counts twice in one extract. | That a call is seen to be the same however it's written is only tested. |
+| The search for duplicates keeps at most 10,000 calls. It only refuses an extract for a call that's out of order, or is the 10,001st to start in one second. | |
+| A dated review's span runs from its first matched call's start to its last's, and covers them all. So two dated reviews whose spans don't overlap have no call in common. | A review without dated calls has no span. So a dated call can be billed again under a month whose agreement doesn't date its calls. |
+| A dated review's counts by reason add up to its unmatched lines, and each line is counted under the reason that it's listed with. Other reviews have no such counts. | Which reason a line gets is only tested. |
+| An extract is refused for having no call just when it has lines and none of them reads as a call. | One such line is enough for a review, so a file in the wrong format can still be disputed in full. A large compressed file may have one by chance. |
+| The list of unmatched lines gets a row for each one, with its number and text, and for no other line. | Saving the list is only tested. |
+| A review lists a destination just when it had calls or its charges don't add up to zero. It's listed once, with its own calls, seconds, price and charges, credits included. | |
+| A destination's disputed amount is exactly the spec's formula, and never cuts into the agreed price of its calls. | |
+| A review's totals are the sums of its destinations. Its invoiced total is also the sum of its charges, credits included. | The limits on the charges are only tested. |
+| The total disputed is never more than the total invoiced. | This is checked on every upload, and an invoice that would break it is refused. It's proved that the check refuses no other invoice, and never one that has no credit. |
+| Adding a credit, anywhere among the charges, makes no destination's dispute larger, nor the total. | The credit may get the invoice refused instead, as under Credits above. |
+| Saving a review under a number that the partner has used replaces the earlier one, adds no second one, and touches no other invoice. Its mail is asked for in the same change. | Putting that mail in the queue, and surviving a crash, a full disk and simultaneous uploads, are only tested. |
+| A month's sheet has one row for each disputed destination of each review that's saved for that month, and no other. The row has the right partner, invoice, destination, and invoiced and disputed amounts. Only one review's rows are held at a time. | The header and the other columns are only tested. |
+| A mail goes only to the invoice's partner, and is about the revision that's saved when the mail is written. It lists each disputed destination with its disputed amount, and no other. | The rest of the mail, including its subject and its totals, and trying again after an outage, are only tested. |
+| The access check lets a caller who isn't finance reach only their own partner. A partner's list has only its own invoices, and other partners' invoices make no difference to looking up a review or its unmatched lines. | Signing in, that each route uses the access check, and a list's paging are only tested. Nothing checks whether a reply's timing gives anything away. |
 
 **Proved for every route and job, and also checked at each change to the data:**
 - Only finance changes partners and agreements, and a partner is never removed.
-- Only one of a partner's own keys adds or changes its invoices, except that a job may note when the mail went. Finding a key's partner is only tested, and finance can make a key for any partner.
+- Only one of a partner's own keys adds or changes its invoices, except that the server notes when the mail went. Finding a key's partner is only tested, and finance can make a key for any partner.
 - No review is added or replaced for a month that hasn't begun. Telling the month from the clock is only tested.
-- No review is saved whose span shares a moment with that of another of its partner's invoices. The 409 and its message are only tested.
-- A saved review is never removed, and only gives way to its next revision.
+- No review is saved whose span shares a moment with that of another of its partner's invoices.
+- A saved review is never removed, and only gives way to its next revision. That revision may be for another month, and the earlier one isn't kept.
 
 It's also proved that no route saves an agreement in which two destinations share a name or a prefix. That's checked again on every upload.
 
