@@ -56,3 +56,25 @@ send_invoice() {
   call "$2" "/partners/$1/invoices" -o reply.json -w '%{http_code}' --form-string "number=$3" \
     -F "month=$4" -F "charges=<$5" -F "extract=@$6"
 }
+
+# send_invoices PARTNER KEY COUNT MONTH CHARGES_FILE EXTRACT_FILE sends that many new invoices, four
+# at a time. Their numbers are 100, 101 and so on.
+send_invoices() {
+  for number in $(seq 100 $((99 + $3))); do
+    printf '%s\n' next "url $URL/partners/$1/invoices" "oauth2-bearer $2" 'output /dev/null' \
+      'write-out %{http_code}\n' "form number=$number" "form month=$4" "form charges=<$5" "form extract=@$6"
+  done | sed 1d | curl --no-progress-meter --parallel --parallel-max 4 --config - >statuses.txt
+  test "$(grep -c 201 statuses.txt)" -eq "$3"
+}
+
+# expect_sheet MONTH [ROWS_FILE...] wants the header and then just those rows, ten times out of ten.
+expect_sheet() {
+  month=$1
+  shift
+  printf '\357\273\277partner,invoice,destination,calls,seconds,expected,threshold_percent,invoiced,disputed\r\n' |
+    cat - "$@" >expected.csv
+  for _ in $(seq 10); do
+    call "$token" "/disputes/$month" -f -o sheet.csv
+    cmp expected.csv sheet.csv
+  done
+}
