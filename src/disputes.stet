@@ -48,6 +48,10 @@ fn write_sheet(state: State, month: YearMonth, add: fn([u8]) fails error.Error) 
       and state.invoices.row(key)?.review == review
   }
 
+  // Each review that it takes up adds a row. So however few of the month's invoices are disputed,
+  // it can't work for long without sending anything.
+  claim before add_review(_, _, review) { not review.disputes().is_empty() }
+
   // However large the month is, only one review's rows are in memory at a time.
   claim before add_review(held, _, _) { held.pending_text().is_empty() }
 
