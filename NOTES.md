@@ -20,6 +20,7 @@
 14. Without dated calls, a call's start and other invoices' spans make no difference to a review, its mail or the sheet.
 15. A review's invoiced total is the sum of all its charges, credits included, and also the sum of its destinations' invoiced amounts. It's never below zero.
 16. Adding a credit never makes a dispute larger.
+17. Within the limits, a month's sheet can always be downloaded, and has every dispute of that month's saved reviews, however many invoices the month has and however few are disputed.
 
 ## Other rules
 - Rounding down happens once, at the end. The expected amount is exact until then, so a fraction of a cent goes to the partner.
@@ -46,7 +47,7 @@
 - An upload without dated calls may replace an invoice that had them, and that frees its span.
 - Overlap is checked as an upload is saved: after a change of agreement, and before the limits on a partner's invoices. Of several invoices that overlap it, the message names the first by number.
 - An extract is only found to have no call once it has all been read. So a month with no agreement, a line that's too long or too many lines are refused first, each in its own way.
-- The month's sheet shows the reviews as they were when its download began. A download is cut off after an hour.
+- The month's sheet shows the reviews as they were when its download began, and other callers are answered meanwhile. A download is cut off after an hour.
 - In both sheets, a ' comes before text that a spreadsheet would run as a formula, or would change as it does 007, 1E5 and 2027-01. Numbers such as JAN-27 stay unmarked, though Excel shows them as dates.
 - Every upload is mailed, whether it's accepted or disputed, unless it's replaced before its mail goes. A mail may arrive twice. `notified_at` says when the relay took it.
 - A mail is tried for 30 days, or until the relay refuses its address. For 30 days after that, saving the partner tries it again.

@@ -138,7 +138,7 @@ The proofs assume that Stet's libraries are right, including the store and its k
 | The total disputed is never more than the total invoiced. | This is checked on every upload, and an invoice that would break it is refused. It's proved that the check refuses no other invoice, and never one that has no credit. |
 | Adding a credit, anywhere among the charges, makes no destination's dispute larger, nor the total. | The credit may get the invoice refused instead, as under Credits above. |
 | Saving a review under a number that the partner has used replaces the earlier one, adds no second one, and touches no other invoice. Its mail is asked for in the same change. | Putting that mail in the queue, and surviving a crash, a full disk and simultaneous uploads, are only tested. |
-| A month's sheet has one row for each disputed destination of each review that's saved for that month, and no other. The row has the right partner, invoice, destination, and invoiced and disputed amounts. Only one review's rows are held at a time. | The header and the other columns are only tested. |
+| A month's sheet has one row for each disputed destination of each review that's saved for that month, and no other. The row has the right partner, invoice, destination, and invoiced and disputed amounts. Rows are by partner and then by invoice number. Only one review's rows are held at a time, and only reviews that add a row are taken up. | The header and the other columns are only tested, and so is that a large month's sheet arrives within the server's limits on time and memory. |
 | A mail goes only to the invoice's partner, and is about the revision that's saved when the mail is written. It lists each disputed destination with its disputed amount, and no other. | The rest of the mail, including its subject and its totals, and trying again after an outage, are only tested. |
 | The access check lets a caller who isn't finance reach only their own partner. A partner's list has only its own invoices, and other partners' invoices make no difference to looking up a review or its unmatched lines. | Signing in, that each route uses the access check, and a list's paging are only tested. Nothing checks whether a reply's timing gives anything away. |
 
@@ -153,6 +153,6 @@ It's also proved that no route saves an agreement in which two destinations shar
 
 **Only checked at each change:** a partner stays within its number of invoices, and of destinations in their reviews.
 
-**Tested on the whole server:** src/model.tests compares the reviews, the unmatched lines, the mail and the sheets with a plain model, over generated uploads with and without credits and dated calls, changes of agreement or of the clock, and crashes. src/dated_calls.tests sends the same calls in several invoices at once. src/main.tests injects faults, calls every route as the wrong caller, and checks that one partner's replies are the same with and without another's invoices. test/largest.sh sends the built server 20 million calls, which it rates in 3 to 6 seconds. test/largest-dated.sh sends 20 million dated ones to a server that has 256 MB. test/greedy-partner.sh checks that one partner can't fill its memory, and test/largest-sheet.sh downloads a sheet that wouldn't fit there.
+**Tested on the whole server:** src/model.tests compares the reviews, the unmatched lines, the mail and the sheets with a plain model, over generated uploads with and without credits and dated calls, changes of agreement or of the clock, and crashes. src/dated_calls.tests sends the same calls in several invoices at once. src/main.tests injects faults, calls every route as the wrong caller, and checks that one partner's replies are the same with and without another's invoices. test/largest.sh sends the built server 20 million calls, which it rates in 3 to 6 seconds. test/largest-dated.sh sends 20 million dated ones to a server that has 256 MB. test/greedy-partner.sh checks that one partner can't fill its memory, and test/largest-sheet.sh downloads a sheet that wouldn't fit there. test/large-month.sh downloads the sheet of a month that has 3,100 large accepted invoices. slow/month-shapes.sh, which the gate doesn't run, tries 2,500 of the largest reviews and 200,000 small ones, and checks that other callers are answered meanwhile.
 
 **Only tried by hand:** mail over TLS with `SMTP_LOGIN`, to a stand-in for a relay, and the limits of 2 GiB for an upload and 16 GiB of unmatched lines. No real relay has been tried.

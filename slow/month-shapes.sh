@@ -1,6 +1,6 @@
 #!/bin/sh
 # Downloads the sheets of the months that take the most work for each byte that's sent. Each has to
-# arrive whole, while other callers are answered. It needs about 8 GB of memory.
+# arrive whole, while other callers are answered. It takes ten minutes, and about 8 GB of memory.
 #
 #     stet build && PROGRAM=$PWD/tmp/main slow/month-shapes.sh
 . "$(dirname "$0")/../test/helpers/server.sh"

@@ -10,7 +10,10 @@ import ./review { Finding, Review }
 import ./state { database, State }
 
 // A download keeps the reviews that are replaced while it runs, so it can't go on for ever.
-const long_downloads = http.Options { time_limit: 1h }
+//
+// `cpu` limits the work between two sends, which are 64 KB apart. That's under 2,000 reviews, since
+// each adds a row, and takes about a second if they're all of the largest size.
+const long_downloads = http.Options { time_limit: 1h, cpu: 60s }
 
 pub fn add_routes(edit router: http.Router<Text>) {
   router.with(long_downloads, group => group.stream("GET /disputes/:month", download))
@@ -32,7 +35,7 @@ fn download(_: Staff<Text>, edit out: http.Stream, month: YearMonth) {
   head = http.user_file_download(sheets.content_type, "disputes-{month}.csv", [])
   out.send_with(head, to => {
     write_sheet(database.state(), month, rows => {
-      _ = tasks.yield_now()  // Reviews that have no disputes send nothing, and so never wait.
+      _ = tasks.yield_now()  // Rows that are only buffered never wait.
       to.add(rows)
     })
   })
@@ -41,11 +44,23 @@ fn download(_: Staff<Text>, edit out: http.Stream, month: YearMonth) {
 // Passes `add` a sheet that has a row for each disputed destination, by partner and then by invoice
 // number.
 fn write_sheet(state: State, month: YearMonth, add: fn([u8]) fails error.Error) {
-  // It has each of the month's saved reviews once, and no other.
-  claim if succeeds { add_review.calls.size == state.invoices_in(month).size }
+  // It has each of the month's saved reviews that has a dispute, once, and no other month's.
+  claim if succeeds {
+    every key: (Text, Text) {
+      if is_disputed_in(state, month, key) { add_review(_, key, _) called }
+    }
+  }
+
   claim before add_review(_, key, review) {
-    state.invoices_in(month).get(add_review.calls.size) == key
-      and state.invoices.row(key)?.review == review
+    state.invoices.row(key) is some(saved)
+      and saved.month == month
+      and saved.review == review
+      and not add_review(_, key, _) called
+  }
+
+  // They're by partner, and then by number.
+  claim before add_review(_, key, _) {
+    every add_review(_, earlier, _) returned _ { earlier < key }
   }
 
   // Each review that it takes up adds a row. So however few of the month's invoices are disputed,
@@ -68,11 +83,26 @@ fn write_sheet(state: State, month: YearMonth, add: fn([u8]) fails error.Error) 
   var sheet = new_sheet()
   add("\u{feff}")  // Without this mark, Excel doesn't read the sheet as UTF-8.
   flush(edit sheet, add)
-  for key in state.invoices_in(month) {
-    invoice = state.invoices.get(key) else panic("it was just listed")
-    add_review(edit sheet, key, invoice.review)
+  for row in state.invoices.all_with_key(it => it.disputed_month, month) {
+    invariant every key: (Text, Text) {
+      if is_disputed_in(state, month, key) {
+        (add_review(_, key, _) called) == (_rest.rows_left().get(key) is none)
+      }
+    }
+
+    invariant every add_review(_, earlier, _) returned _ {
+      every key: (Text, Text) { _rest.rows_left().get(key) is none or earlier < key }
+    }
+
+    add_review(edit sheet, row.key(), row.value().review)
     flush(edit sheet, add)
   }
+}
+
+spec fn is_disputed_in(state: State, month: YearMonth, key: (Text, Text)) -> Bool {
+  state.invoices.row(key) is some(saved)
+    and saved.month == month
+    and not saved.review.disputes().is_empty()
 }
 
 fn flush(edit sheet: csv.Writer, add: fn([u8]) fails error.Error) { add(sheet.take_text()) }

@@ -55,14 +55,14 @@ fn Invoice.differs_only_in_notice(self, other: Invoice) -> Bool {
 }
 
 pub data InvoiceIndexes {
-  month: store.Index<YearMonth>,
+  disputed_month: store.Index<YearMonth>,  // It leaves out the invoices that were accepted.
   month_and_partner: store.Index<(YearMonth, Text)>,
   findings: store.Index<Text>,  // It adds up how many each partner's reviews have.
 }
 
 pub InvoiceIndexes is store.Indexes<(Text, Text), Invoice> {
   fn add_keys(edit self, key: (Text, Text), invoice: Invoice) {
-    @month.add(invoice.month)
+    if invoice.review.disputed > 0 { @disputed_month.add(invoice.month) }
     @month_and_partner.add((invoice.month, key.0))
     @findings.add_amount(key.0, invoice.review.findings.size)
   }
@@ -110,20 +110,6 @@ pub fn State.agreement_for(self, partner: Str, month: YearMonth) -> Agreement? {
   key = try keys.filter(((_, first)) => first <= month).max_by(((_, first)) => first)
 
   @agreements.get(key)
-}
-
-// Returns the keys of the month's invoices, by partner and then by number.
-pub fn State.invoices_in(self, month: YearMonth) -> List<(Text, Text)> {
-  claim every key in result { @invoices.row(key)?.month == month }
-  claim every key: (Text, Text) {
-    if @invoices.row(key)?.month == month { result.has(key) }
-  }
-
-  claim every later in 0..result.size {
-    every earlier in 0..later { result[earlier] != result[later] }
-  }
-
-  @invoices.all_with_key(it => it.month, month).keys()
 }
 
 // Returns the number of another of the partner's invoices whose span overlaps this one.
