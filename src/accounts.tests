@@ -1,5 +1,9 @@
-import server/scenarios { anonymous }
-import ./scenes { details_of, signed_in, with_server }
+import server/saved_state
+import server/scenarios { TestClient, anonymous }
+import ./main
+import ./scenes {
+  add_partner, details_of, restart_with_admin, send_invoice, signed_in, usual_settings, with_server,
+}
 
 const fay = `{"name":"fay","password":"fay password"}`
 
@@ -39,5 +43,89 @@ test "a new password replaces the old one" with scenarios {
     expect anonymous().post("/login", fay).status() == 401
     expect anonymous().post("/login", fay.replace("fay password", "a better password")).status()
       == 200
+  })
+}
+
+fn staff_seen_by(admin: TestClient) -> List<StaffView> {
+  json.try_decode<StaffList>(admin.get("/staff").body)?.staff else panic("they aren't an admin")
+}
+
+fn path_of(name: Str, admin: TestClient) -> Text {
+  member = staff_seen_by(admin).first_where(one => one.name == name) else panic("{name} isn't here")
+  "/staff/{member.id}"
+}
+
+fn roll_call(admin: TestClient) -> List<Text> {
+  staff_seen_by(admin).map(one => if one.is_admin { "{one.name} (admin)" } else { one.name })
+}
+
+fn login_status(name: Str) -> Int {
+  anonymous().post("/login", "name={name}&password={name}+password", :form).status()
+}
+
+test "an admin who has left is removed by a later one, and stays out" with scenarios {
+  with_server(() => {
+    admin = signed_in("admin")
+    acme = add_partner(admin, "acme")
+    expect admin.post("/staff", `{"name":"dana","password":"dana password"}`).status() == 201
+
+    restart_with_admin("carol")
+    carol = signed_in("carol")
+    expect roll_call(carol) == ["admin (admin)", "dana", "carol (admin)"]
+    expect admin.delete(path_of("carol", carol)).status() == 403
+    expect carol.delete(path_of("carol", carol)).status() == 403
+    expect signed_in("dana").delete(path_of("admin", carol)).status() == 403
+    restart_with_admin("admin")
+    expect admin.delete(path_of("carol", carol)).status() == 403
+
+    expect carol.delete(path_of("admin", carol)).status() == 204
+    expect admin.get("/partners").status() == 401 and login_status("admin") == 401
+    restart_with_admin("admin")
+    expect admin.get("/partners").status() == 401 and login_status("admin") == 401
+    expect roll_call(carol) == ["dana", "carol (admin)"]
+    expect send_invoice(acme).status() == 201
+
+    restart_with_admin("erin")
+    erin = signed_in("erin")
+    expect carol.delete(path_of("erin", erin)).status() == 403
+    for name in ["carol", "dana"] { expect erin.delete(path_of(name, erin)).status() == 204 }
+    expect erin.delete(path_of("erin", erin)).status() == 403
+
+    // A later admin does finance's work too.
+    expect send_invoice(add_partner(erin, "bolt")).status() == 201
+  })
+}
+
+// Earlier builds gave every admin the role 2. This saves two as they did, and then runs this build.
+fn main_on_old_data() -> u8 {
+  {
+    with saved_state.Store = database.open() {
+      members.add_admin_from_env("FIRST_NAME", "FIRST_PASSWORD", database, role: 2)
+      members.add_admin_from_env("SECOND_NAME", "SECOND_PASSWORD", database, role: 2)
+    }
+  } catch _ {
+    return 1
+  }
+
+  main.main()
+}
+
+test "a new admin removes each of those that an earlier build saved" with scenarios {
+  old_admins: List<Text> = [
+    "FIRST_NAME=admin",
+    "FIRST_PASSWORD=admin password",
+    "SECOND_NAME=carol",
+    "SECOND_PASSWORD=carol password",
+  ]
+
+  scenarios.run(main_on_old_data, settings: usual_settings() + old_admins, () => {
+    restart_with_admin("erin")
+    erin = signed_in("erin")
+    expect roll_call(erin) == ["admin (admin)", "carol (admin)", "erin (admin)"]
+    for name in ["admin", "carol"] {
+      expect signed_in(name).delete(path_of("erin", erin)).status() == 403
+      expect erin.delete(path_of(name, erin)).status() == 204
+      expect login_status(name) == 401
+    }
   })
 }

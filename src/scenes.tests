@@ -17,6 +17,10 @@ pub fn usual_settings() -> List<Text> {
 
 pub fn with_server(scene: fn()) { scenarios.run(main.main, settings: usual_settings(), scene) }
 
+pub fn restart_with_admin(name: Str) {
+  scenarios.start(["ADMIN_NAME={name}", "ADMIN_PASSWORD={name} password"])
+}
+
 // A scene begins on 1 March 2027. Moving far ahead ends finance's session.
 pub fn set_clock(to: Str) {
   moment = time.parse(to) else panic("{to} isn't a time")
