@@ -1,3 +1,4 @@
+import tasks
 import server/saved_state
 import server/scenarios { TestClient, anonymous }
 import ./main
@@ -93,6 +94,29 @@ test "an admin who has left is removed by a later one, and stays out" with scena
 
     // A later admin does finance's work too.
     expect send_invoice(add_partner(erin, "bolt")).status() == 201
+  })
+}
+
+test "when admins remove each other at the same moment, the latest stays" with scenarios {
+  with_server(() => {
+    for name in ["carol", "erin"] { restart_with_admin(name) }
+    (admin, carol, erin) = (signed_in("admin"), signed_in("carol"), signed_in("erin"))
+    (to_admin, to_carol) = (path_of("admin", erin), path_of("carol", erin))
+    to_erin = path_of("erin", erin)
+
+    (by_admin, by_carol, by_erin) = simulate(
+      only: [],
+      () => tasks.all(
+        () => admin.delete(to_erin).status(),
+        () => carol.delete(to_admin).status(),
+        () => erin.delete(to_carol).status(),
+      ),
+    )
+
+    // Someone who is removed first gets 401, or 403 if their request had begun.
+    expect by_erin == 204 and by_admin is 401 | 403 and by_carol is 204 | 401 | 403
+    expect roll_call(erin)
+      == if by_carol == 204 { ["erin (admin)"] } else { ["admin (admin)", "erin (admin)"] }
   })
 }
 
