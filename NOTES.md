@@ -21,6 +21,8 @@
 15. A review's invoiced total is the sum of all its charges, credits included, and also the sum of its destinations' invoiced amounts. It's never below zero.
 16. Adding a credit never makes a dispute larger.
 17. Within the limits, a month's sheet can always be downloaded, and has every dispute of that month's saved reviews, however many invoices the month has and however few are disputed.
+18. An admin can remove every earlier admin, and never themselves or a later one, so there's always an admin. The exception is that admins who were saved before this rule can't remove each other. Any admin who is added since can remove them all.
+19. Someone who has been removed from the staff can't use an old session, or log in unless they're added anew, even after a restart.
 
 ## Other rules
 - Rounding down happens once, at the end. The expected amount is exact until then, so a fraction of a cent goes to the partner.
@@ -52,6 +54,7 @@
 - Every upload is mailed, whether it's accepted or disputed, unless it's replaced before its mail goes. A mail may arrive twice. `notified_at` says when the relay took it.
 - A mail is tried for 30 days, or until the relay refuses its address. For 30 days after that, saving the partner tries it again.
 - Partners and invoices can't be deleted. Reviews stay for good, so a partner that reaches a limit below on its total can't add any more.
+- An `ADMIN_NAME` that a member of staff has adds nobody and promotes nobody, and is used up all the same. One whose `ADMIN_PASSWORD` is refused isn't used up. In both cases a server that already has staff logs a warning, and starts. Case makes no difference to a name.
 - A key outlasts whoever made it, so that a partner's script keeps working. It works until it's revoked.
 - An upload may have 2 GiB, 20 million lines of up to 64 KiB with their endings, and 5,000 charges, counting credits. Those above zero may add up to 10 billion, and a credit may be as large. An agreement may have 8 MiB, 5,000 destinations, prices up to 1,000 a minute with six places, and a threshold up to 100% with two.
 - A partner may have 4 uploads under way, 100 invoices for a month, 2,000 in all, and 16 GiB of unmatched lines. Its saved reviews may list 1,000,000 destinations between them.

@@ -9,7 +9,7 @@ An HTTP service for carriers that bill each other. A partner's script uploads an
 
 | Setting | Meaning |
 |-|-|
-| `ADMIN_NAME`, `ADMIN_PASSWORD` | The first admin, who is added once |
+| `ADMIN_NAME`, `ADMIN_PASSWORD` | An admin to add, if the name is new. A name that the server has been started with before changes nothing |
 | `MAIL_FROM` | The address that notices come from |
 | `SMTP` | The relay's HOST:PORT, which needs TLS. `log` prints mail instead, for trying it out |
 | `SMTP_LOGIN` | user:password@HOST, if the relay needs a login |
@@ -96,6 +96,16 @@ Whoever makes a key sees it, and it keeps working after they're removed. So an a
 3. Make a new key with `POST /partners/:partner/keys`, and give it to the partner. Both keys work for now.
 4. Once the partner's script has the new key, revoke the old one with `DELETE /partners/:partner/keys/:id`. If you don't trust the leaver, do this first.
 
+### When an admin leaves
+
+An admin can remove any admin who was added before them. Removing themselves or a later one gets 403, so a leaver can't shut out their successor, and there's always an admin.
+
+1. Restart the server with a new `ADMIN_NAME` and `ADMIN_PASSWORD`, and log in under that name. It has to be a name that no member of staff has, and that the server hasn't been started with before. An admin who was added after the leaver can skip this, unless they get 403: admins who were saved by a build that couldn't remove admins can't remove each other.
+2. Follow the steps above. Removing the leaver ends their sessions and their login at once, and the keys that they made work until they're revoked.
+3. The leaver chose the first password of each account that they added. So remove any account in `GET /staff` that you don't know, and have the other staff change their passwords.
+
+Starting the server with an earlier `ADMIN_NAME` doesn't bring back a removed admin, reset a password, or change who can remove whom.
+
 ## Routes
 
 | Who | Route | What it does |
@@ -110,7 +120,7 @@ Whoever makes a key sees it, and it keeps working after they're removed. So an a
 | | `GET`, `PUT`, `DELETE /partners/:partner/agreements/:month` | The agreement that applies from that month until the next one |
 | | `GET`, `POST /partners/:partner/keys`, `DELETE …/keys/:id` | A partner's keys. Ten minutes after logging in, making one takes your `password` too |
 | | `POST /login`, `POST /logout`, `PUT /password` | The last takes `password` and `new_password` |
-| An admin | `GET`, `POST /staff`, `DELETE /staff/:id` | Finance's accounts, each with a `name` and a `password` |
+| An admin | `GET`, `POST /staff`, `DELETE /staff/:id` | Finance's accounts, each with a `name` and a `password`. An admin removes other staff, and earlier admins |
 | Anyone | `GET /healthz` | Says that the server is up |
 
 ## How sure it is
@@ -151,8 +161,10 @@ The proofs assume that Stet's libraries are right, including the store and its k
 
 It's also proved that no route saves an agreement in which two destinations share a name or a prefix. That's checked again on every upload.
 
+The role that's worked out for a new admin is proved to be above that of each member on the list of staff. Giving them that role, who can then remove whom, and that someone who is removed stays out, are only tested.
+
 **Only checked at each change:** a partner stays within its number of invoices, and of destinations in their reviews.
 
-**Tested on the whole server:** src/model.tests compares the reviews, the unmatched lines, the mail and the sheets with a plain model, over generated uploads with and without credits and dated calls, changes of agreement or of the clock, and crashes. src/dated_calls.tests sends the same calls in several invoices at once. src/main.tests injects faults, calls every route as the wrong caller, and checks that one partner's replies are the same with and without another's invoices. test/largest.sh sends the built server 20 million calls, which it rates in 3 to 6 seconds. test/largest-dated.sh sends 20 million dated ones to a server that has 256 MB. test/greedy-partner.sh checks that one partner can't fill its memory, and test/largest-sheet.sh downloads a sheet that wouldn't fit there. test/large-month.sh downloads the sheet of a month that has 3,100 large accepted invoices. slow/month-shapes.sh, which the gate doesn't run, tries 2,500 of the largest reviews and 200,000 small ones, and checks that other callers are answered meanwhile.
+**Tested on the whole server:** src/model.tests compares the reviews, the unmatched lines, the mail and the sheets with a plain model, over generated uploads with and without credits and dated calls, changes of agreement or of the clock, and crashes. src/dated_calls.tests sends the same calls in several invoices at once. src/staff_model.tests compares who can get in, and who can remove whom, with a plain model, over generated restarts, additions, removals and power failures. src/main.tests injects faults, calls every route as the wrong caller, and checks that one partner's replies are the same with and without another's invoices. test/largest.sh sends the built server 20 million calls, which it rates in 3 to 6 seconds. test/largest-dated.sh sends 20 million dated ones to a server that has 256 MB. test/greedy-partner.sh checks that one partner can't fill its memory, and test/largest-sheet.sh downloads a sheet that wouldn't fit there. test/large-month.sh downloads the sheet of a month that has 3,100 large accepted invoices. slow/month-shapes.sh, which the gate doesn't run, tries 2,500 of the largest reviews and 200,000 small ones, and checks that other callers are answered meanwhile.
 
 **Only tried by hand:** mail over TLS with `SMTP_LOGIN`, to a stand-in for a relay, and the limits of 2 GiB for an upload and 16 GiB of unmatched lines. No real relay has been tried.

@@ -7,7 +7,19 @@ import server/members { Member }
 import server/verbs { Verbs }
 import ./state { database, finance_role }
 
+// The lowest role of an admin.
 pub const admin_role = finance_role + 1
+
+// Returns the role for an admin who is added now. Staff can only remove those whose role is lower,
+// so an admin can remove every earlier one, and never themselves or a later one.
+pub fn next_admin_role(staff: [Member]) -> Int {
+  claim result >= admin_role
+  claim every member in staff { member.role < result }
+
+  var role = admin_role
+  for member in staff { role = max(role, member.role + 1) }
+  role
+}
 
 pub fn add_routes(edit router: http.Router<Text>) {
   router.write("POST /logout", log_out)

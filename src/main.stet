@@ -64,7 +64,8 @@ fn main() {
   http_config.validate(host)
   _ = Mailer.from_settings()
   with saved_state.Store = database.open(store_options) {
-    members.add_admin_from_env("ADMIN_NAME", "ADMIN_PASSWORD", database, role: accounts.admin_role)
+    role = accounts.next_admin_role(database.members().list().items)
+    members.add_admin_from_env("ADMIN_NAME", "ADMIN_PASSWORD", database, role)
     cores.each(config.core_count(port), _ => {
       mailer = Mailer.from_settings()
       http.serve(
