@@ -1,11 +1,11 @@
 # Notes
 
 ## Open questions
-**What should happen if credits leave less invoiced than we'd dispute?** Say that 10.20 is allowed for UK mobile, and an invoice charges 15.00 for it and -12.00 for a refund. The ticket on credits would have us dispute 4.80 of the 3.00 invoiced, but SPEC.md says that the total disputed never exceeds the total invoiced (rule 2). For now, just such an invoice gets 400 with the field `charges`, and the partner has to correct the charge or move the credit to another invoice. Taking it means giving up a rule: either rule 2 counts only the charges above zero, or the dispute is cut to 3.00, which breaks rule 1 and lets a refund hide an overcharge.
+None.
 
 ## Rules that must always hold
 1. We dispute only the excess: the invoiced amount less the expected amount times one plus the threshold, rounded down to a cent, and nothing if that's negative.
-2. We never dispute more than was invoiced, net of credits.
+2. We never dispute more than was invoiced, net of credits. An invoice whose credits leave less than we'd dispute is refused, with 400 and the field `charges`.
 3. No call is lost or counted twice. Each line of an extract counts toward one destination or is listed as unmatched.
 4. An invoice has one review. Sending its number again replaces that review.
 5. A partner sees and sends only its own invoices, nobody can send or change them without one of its keys, and only finance sets prices.

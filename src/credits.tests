@@ -166,3 +166,13 @@ test "an invoice is refused if we would dispute more than its total" with scenar
     expect since.outgoing_calls("MAIL").is_empty()
   })
 }
+
+test "a refund may leave just what we would dispute, and not a cent less" with scenarios {
+  with_partner((_, acme) => {
+    charged: List<(Str, Str)> = [("UK", "2.04"), ("UK mobile", "15.00")]
+    expect refused_field(send(acme, charged + [("Refund", "-12.25")])) == "charges"
+
+    reply = send(acme, charged + [("Refund", "-12.24")])
+    expect reply.status() == 201 and amounts(reply) == "disputed, 4.80 of 4.80"
+  })
+}
