@@ -3,23 +3,15 @@
 import csv
 import server/scenarios { Reply, TestClient, kill, start, wait }
 import ./scenes {
-  Upload, add_partner, dated_agreement, send_invoice, set_clock, signed_in, usual_agreement,
-  with_server,
+  Agreements, Upload, dated_from_december, send_invoice, undated_from_november, with_partner,
 }
 
 // 2.04 is allowed for the UK, and 10.20 for its mobiles.
 const two_calls = "442071234567,6000,2026-12-01T00:00:00Z\n447700900123,6000,2026-12-15T10:00:00Z\n"
 
-// Passes `scene` finance and a partner, on 7 January 2027. The agreement is from November.
-fn with_partner(scene: fn(TestClient, TestClient)) {
-  agreement = if each(false, true) { dated_agreement } else { usual_agreement }
-  with_server(() => {
-    set_clock("2027-01-07T12:00:00Z")
-    finance = signed_in("admin")
-    acme = add_partner(finance, "acme")
-    expect finance.put("/partners/acme/agreements/2026-11", agreement).status() == 204
-    scene(finance, acme)
-  })
+// A test that calls this runs twice.
+fn undated_or_dated() -> Agreements {
+  if each(false, true) { dated_from_december } else { undated_from_november }
 }
 
 // Sends December's invoice, and gives its mail time to go.
@@ -60,7 +52,7 @@ fn outlasts_restart(acme: TestClient) -> Bool {
 }
 
 test "a credit lowers its destination's dispute, or ends it" with scenarios {
-  with_partner((finance, acme) => {
+  with_partner(undated_or_dated(), (finance, acme) => {
     since = scenarios.checkpoint()
     first = send(acme, [("UK mobile", "-3.00"), ("UK", "2.04"), ("UK mobile", "15.00")])
     expect first.status() == 201 and amounts(first) == "disputed, 1.80 of 14.04"
@@ -76,7 +68,7 @@ test "a credit lowers its destination's dispute, or ends it" with scenarios {
 }
 
 test "a refund under its own name lowers the total, and no dispute" with scenarios {
-  with_partner((finance, acme) => {
+  with_partner(undated_or_dated(), (finance, acme) => {
     since = scenarios.checkpoint()
     reply = send(acme, [("UK", "2.04"), ("UK mobile", "15.00"), ("Refund for December", "-5.00")])
     expect reply.status() == 201 and amounts(reply) == "disputed, 4.80 of 12.04"
@@ -92,7 +84,7 @@ test "a refund under its own name lowers the total, and no dispute" with scenari
 }
 
 test "a destination may come to less than zero, and still does after a restart" with scenarios {
-  with_partner((_, acme) => {
+  with_partner(undated_or_dated(), (_, acme) => {
     reply = send(acme, [("UK", "2.04"), ("UK", "-3.00"), ("UK mobile", "15.00")])
     expect reply.status() == 201 and amounts(reply) == "disputed, 4.80 of 14.04"
     expect amounts(reply, "destinations.0.") == "accepted, 0.00 of -0.96"
@@ -102,7 +94,7 @@ test "a destination may come to less than zero, and still does after a restart" 
 }
 
 test "an invoice may add up to zero, but not to less" with scenarios {
-  with_partner((_, acme) => {
+  with_partner(undated_or_dated(), (_, acme) => {
     charged: List<(Str, Str)> = [
       ("UK", "2.04"),
       ("UK mobile", "10.00"),
@@ -124,7 +116,7 @@ test "an invoice may add up to zero, but not to less" with scenarios {
 }
 
 test "credits make no room for more charges" with scenarios {
-  with_partner((_, acme) => {
+  with_partner(undated_or_dated(), (_, acme) => {
     charged: List<(Str, Str)> = [("UK", "10000000000"), ("UK", "-9999999997.96")]
     reply = send(acme, charged)
     expect reply.status() == 201 and amounts(reply) == "accepted, 0.00 of 2.04"
@@ -138,7 +130,7 @@ test "credits make no room for more charges" with scenarios {
 }
 
 test "a credit is in whole cents, and at most ten billion" with scenarios {
-  with_partner((_, acme) => {
+  with_partner(undated_or_dated(), (_, acme) => {
     for amount in ["-0.001", "-10000000000.01"] {
       expect refused_field(send(acme, [("UK", "2.04"), ("UK", amount)])) == "charges[1].amount"
     }
@@ -150,7 +142,7 @@ test "a credit is in whole cents, and at most ten billion" with scenarios {
 }
 
 test "an invoice is refused if we would dispute more than its total" with scenarios {
-  with_partner((finance, acme) => {
+  with_partner(undated_or_dated(), (finance, acme) => {
     reply = send(acme, [("UK mobile", "15.00"), ("Refund", "-10.20")])
     expect reply.status() == 201 and amounts(reply) == "disputed, 4.80 of 4.80"
 
@@ -168,7 +160,7 @@ test "an invoice is refused if we would dispute more than its total" with scenar
 }
 
 test "a refund may leave just what we would dispute, and not a cent less" with scenarios {
-  with_partner((_, acme) => {
+  with_partner(undated_or_dated(), (_, acme) => {
     charged: List<(Str, Str)> = [("UK", "2.04"), ("UK mobile", "15.00")]
     expect refused_field(send(acme, charged + [("Refund", "-12.25")])) == "charges"
 

@@ -3,30 +3,12 @@ import csv
 import tasks
 import server/scenarios { Reply, TestClient, wait }
 import ./scenes {
-  Upload, add_partner, dated_agreement, send_invoice, set_clock, signed_in, usual_agreement,
-  with_server,
+  Upload, add_partner, dated_agreement, send_invoice, set_clock, usual_agreement,
+  dated_from_december, with_partner,
 }
 
 const call_a = "442071234567,6000,2026-12-01T00:00:00Z"
 const call_b = "447700900123,6000,2026-12-15T10:00:00Z"
-
-// The partner's calls aren't dated in November 2026, and are from December.
-fn add_dated_partner(finance: TestClient, partner: Str) -> TestClient {
-  script = add_partner(finance, partner)
-  agreements = "/partners/{partner}/agreements"
-  expect finance.delete("{agreements}/2027-01").status() == 204
-  expect finance.put("{agreements}/2026-11", usual_agreement).status() == 204
-  expect finance.put("{agreements}/2026-12", dated_agreement).status() == 204
-  script
-}
-
-// Returns finance and a partner at noon on 7 January 2027.
-fn set_up() -> (TestClient, TestClient) {
-  set_clock("2027-01-07T12:00:00Z")
-  finance = signed_in("admin")
-  acme = add_dated_partner(finance, "acme")
-  (finance, acme)
-}
 
 fn send(partner: TestClient, number: Str, month: Str, lines: [Text]) -> Reply {
   send_invoice(partner, Upload { number, month, extract: lines.join("\n") })
@@ -63,8 +45,7 @@ fn refusal(reply: Reply) -> Text {
 }
 
 test "a line is unmatched for the first reason that fits" with scenarios {
-  with_server(() => {
-    (_, acme) = set_up()
+  with_partner(dated_from_december, (_, acme) => {
     since = scenarios.checkpoint()
     reply = send(acme, "INV-3", "2027-01", [
       "447700900123,6000,2027-01-02T00:00:00Z",
@@ -107,8 +88,7 @@ test "a line is unmatched for the first reason that fits" with scenarios {
 
 test "last month's calls are disputed, but an extract with no good start is refused"
     with scenarios {
-  with_server(() => {
-    (_, acme) = set_up()
+  with_partner(dated_from_december, (_, acme) => {
     stale = send(acme, "INV-4", "2027-01", [call_a, call_b])
     expect outline(stale) == (201, 2, 0, "17.04") and has_no_span(stale)
     expect unmatched_lines(acme, "INV-4") == ["1 outside_month", "2 outside_month"]
@@ -121,8 +101,7 @@ test "last month's calls are disputed, but an extract with no good start is refu
 
 test "a call that starts after its upload began doesn't count, however slow that is"
     with scenarios {
-  with_server(() => {
-    (_, acme) = set_up()
+  with_partner(dated_from_december, (_, acme) => {
     set_clock("2027-01-07T13:00:00Z")
     lines: List<Text> = ["44,60,2027-01-07 13:00:00", "44,60,2027-01-07 13:00:01"]
     expect send(acme.with_slow_body(20s), "INV-1", "2027-01", lines).int_at("matched") == 1
@@ -142,8 +121,7 @@ const near_duplicates: List<Text> = [
 ]
 
 test "a dated call counts once, however it's written" with scenarios {
-  with_server(() => {
-    (_, acme) = set_up()
+  with_partner(dated_from_december, (_, acme) => {
     first = send(acme, "INV-1", "2026-12", [call_a, call_b, b_rewritten])
     expect outline(first) == (201, 3, 2, "4.80")
     expect unmatched_lines(acme, "INV-1") == ["3 duplicate"]
@@ -157,8 +135,7 @@ test "a dated call counts once, however it's written" with scenarios {
 }
 
 test "calls that aren't in order are refused, and leave the earlier review" with scenarios {
-  with_server(() => {
-    (_, acme) = set_up()
+  with_partner(dated_from_december, (_, acme) => {
     since = scenarios.checkpoint()
     _ = send(acme, "INV-1", "2026-12", [call_a])
     expect refusal(send(acme, "INV-1", "2026-12", [call_b, call_a]))
@@ -178,8 +155,7 @@ test "calls that aren't in order are refused, and leave the earlier review" with
 
 test "10,000 calls may start in one second, and no more" with scenarios {
   set_time_limit(2m)
-  with_server(() => {
-    (_, acme) = set_up()
+  with_partner(dated_from_december, (_, acme) => {
     lines = List.filled_by(10_001, i => "{447_700_000_000 + i},60,2027-01-05T00:00:00Z")
     full = send(acme, "INV-5", "2027-01", lines[..10_000] + [lines[0]])
     expect outline(full) == (201, 10_001, 10_000, "2.04")
@@ -190,8 +166,7 @@ test "10,000 calls may start in one second, and no more" with scenarios {
 }
 
 test "a review's span and reasons are shown, listed and mailed" with scenarios {
-  with_server(() => {
-    (finance, acme) = set_up()
+  with_partner(dated_from_december, (finance, acme) => {
     since = scenarios.checkpoint()
     reply = send(acme, "INV-1", "2026-12", [call_a, call_b, b_rewritten])
     expect span_of(reply) == ("2026-12-01T00:00:00.000Z", "2026-12-15T10:00:00.000Z")
@@ -209,8 +184,7 @@ test "a review's span and reasons are shown, listed and mailed" with scenarios {
 }
 
 test "without dated calls, every call counts, and there's no span or reasons" with scenarios {
-  with_server(() => {
-    (_, acme) = set_up()
+  with_partner(dated_from_december, (_, acme) => {
     since = scenarios.checkpoint()
     for number in ["OLD-1", "OLD-2"] {
       reply = send(acme, number, "2026-11", [call_a, call_b, b_rewritten])
@@ -232,8 +206,7 @@ fn overlaps(other: Str, reply: Reply) -> Bool {
 const second_after_b = "447700900123,6000,2026-12-15T10:00:01Z"
 
 test "an invoice may not share a second with another of its partner's" with scenarios {
-  with_server(() => {
-    (finance, acme) = set_up()
+  with_partner(dated_from_december, (finance, acme) => {
     _ = send(acme, "INV-1", "2026-12", near_duplicates)
     wait(5s)
 
@@ -249,14 +222,13 @@ test "an invoice may not share a second with another of its partner's" with scen
     expect acme.get("/partners/acme/invoices/INV-2").status() == 404
 
     expect outline(send(acme, "INV-2", "2026-12", [second_after_b])) == (201, 1, 1, "6.84")
-    bolt = add_dated_partner(finance, "bolt")
+    bolt = add_partner(finance, "bolt", dated_from_december)
     expect send(bolt, "INV-9", "2026-12", [call_a, call_b]).status() == 201
   })
 }
 
 test "an invoice that's canceled frees its span" with scenarios {
-  with_server(() => {
-    (_, acme) = set_up()
+  with_partner(dated_from_december, (_, acme) => {
     _ = send(acme, "INV-1", "2026-12", [call_a, call_b, b_rewritten])
     _ = send(acme, "INV-1", "2026-12", near_duplicates)
     _ = send(acme, "INV-2", "2026-12", [second_after_b])
@@ -277,8 +249,7 @@ test "an invoice that's canceled frees its span" with scenarios {
 }
 
 test "a span outlasts its agreement, and only holds back dated calls" with scenarios {
-  with_server(() => {
-    (finance, acme) = set_up()
+  with_partner(dated_from_december, (finance, acme) => {
     odd_number = `"A" \ {number} <b>`
     _ = send(acme, odd_number, "2026-12", [call_a])
 
@@ -294,8 +265,7 @@ test "a span outlasts its agreement, and only holds back dated calls" with scena
 const call_c = "447700900123,6000,2027-01-06T00:00:00Z"
 
 test "of two uploads of one call, the first to finish has it for good" with scenarios {
-  with_server(() => {
-    (_, acme) = set_up()
+  with_partner(dated_from_december, (_, acme) => {
     (slower, faster) = tasks.all(
       () => send(acme.with_slow_body(10s), "INV-6", "2027-01", [call_c]),
       () => {
@@ -312,8 +282,7 @@ test "of two uploads of one call, the first to finish has it for good" with scen
 }
 
 test "in any order, only one of the uploads that share a call is saved" with scenarios {
-  with_server(() => {
-    (_, acme) = set_up()
+  with_partner(dated_from_december, (_, acme) => {
     replies =
       simulate(only: [], () => tasks.map_index(3, i => send(acme, "{i}", "2027-01", [call_c])))
     winner = replies.first_where(reply => reply.status() == 201) else panic("one is saved")

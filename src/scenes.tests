@@ -46,12 +46,38 @@ pub const usual_agreement = """
 pub const dated_agreement =
   usual_agreement.replace(`"destinations"`, `"dated_calls":true,"destinations"`)
 
-// Adds a partner that has the usual agreement from January 2027, and returns its billing script.
-pub fn add_partner(finance: TestClient, partner: Str) -> TestClient {
+// A partner's agreements, each with the month in which it begins.
+pub type Agreements = List<(Text, Text)>
+
+pub const undated_from_november: Agreements = [("2026-11", usual_agreement)]
+
+pub const dated_from_december: Agreements = [
+  ("2026-11", usual_agreement),
+  ("2026-12", dated_agreement),
+]
+
+// Adds a partner, and returns its billing script.
+pub fn add_partner(
+  finance: TestClient,
+  partner: Str,
+  agreements: Agreements = [("2027-01", usual_agreement)],
+) -> TestClient {
   expect finance.put("/partners/{partner}", details_of(partner)).status() == 201
-  expect finance.put("/partners/{partner}/agreements/2027-01", usual_agreement).status() == 204
+  for (month, agreement) in agreements {
+    expect finance.put("/partners/{partner}/agreements/{month}", agreement).status() == 204
+  }
+
   key = finance.post("/partners/{partner}/keys", `{"label":"billing"}`).text_at("key")
   as_user(partner).with_header("authorization", "Bearer {key}")
+}
+
+// Runs the server at noon on 7 January 2027, and passes `scene` finance and the partner acme.
+pub fn with_partner(agreements: Agreements, scene: fn(TestClient, TestClient)) {
+  with_server(() => {
+    set_clock("2027-01-07T12:00:00Z")
+    finance = signed_in("admin")
+    scene(finance, add_partner(finance, "acme", agreements))
+  })
 }
 
 // By default the calls should cost 2.00 to the UK and 10.00 to its mobiles. Of the 15.00 that's

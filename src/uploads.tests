@@ -2,6 +2,7 @@ import csv
 import server/scenarios { wait }
 import ./scenes {
   Upload, add_partner, send_form, send_invoice, set_clock, usual_agreement, signed_in, with_server,
+  with_partner, undated_from_november,
 }
 
 // Returns the invoice as it's now shown, but for `notified_at`, which is only added after the
@@ -220,15 +221,6 @@ test "a long list of unmatched lines is saved whole, or the earlier review stays
 
 const two_calls = "442071234567,6000\n447700900123,6000\n"
 
-// Returns finance and a partner on 7 January 2027. The agreement is from November.
-fn set_up_in_january() -> (scenarios.TestClient, scenarios.TestClient) {
-  set_clock("2027-01-07T12:00:00Z")
-  finance = signed_in("admin")
-  acme = add_partner(finance, "acme")
-  expect finance.put("/partners/acme/agreements/2026-11", usual_agreement).status() == 204
-  (finance, acme)
-}
-
 fn is_refused_for(name: Str, reply: scenarios.Reply) -> Bool {
   reply.status() == 400 and reply.text_at("field") == name
 }
@@ -238,8 +230,7 @@ fn is_on_sheet(finance: scenarios.TestClient, month: Str) -> Bool {
 }
 
 test "an invoice may only move to a month that has begun" with scenarios {
-  with_server(() => {
-    (finance, acme) = set_up_in_january()
+  with_partner(undated_from_november, (finance, acme) => {
     since = scenarios.checkpoint()
     first = send_invoice(acme, Upload { month: "2026-12", extract: two_calls })
     expect first.status() == 201 and first.json_at("disputed") == "4.80"
@@ -258,9 +249,7 @@ test "an invoice may only move to a month that has begun" with scenarios {
 }
 
 test "a month begins at midnight UTC, whether or not it has an agreement" with scenarios {
-  with_server(() => {
-    (finance, acme) = set_up_in_january()
-    for month in ["2026-11", "2027-01"] { _ = finance.delete("/partners/acme/agreements/{month}") }
+  with_partner([], (finance, acme) => {
     february = Upload { number: "INV-6", month: "2027-02", extract: two_calls }
     expect is_refused_for("month", send_invoice(acme, february))
     expect finance.put("/partners/acme/agreements/2027-02", usual_agreement).status() == 204
@@ -273,8 +262,7 @@ test "a month begins at midnight UTC, whether or not it has an agreement" with s
 }
 
 test "an upload is refused if the clock is set back to before its month meanwhile" with scenarios {
-  with_server(() => {
-    (_, acme) = set_up_in_january()
+  with_partner(undated_from_november, (_, acme) => {
     expect status_if_interrupted(acme, () => set_clock("2026-12-31T12:00:00Z")) == 400
     expect acme.get("/partners/acme/invoices/INV-1").status() == 404
   })
@@ -296,8 +284,7 @@ test "an invoice that's already in a later month can be read and replaced" with 
 }
 
 test "an extract in the wrong format is refused, and leaves the earlier review" with scenarios {
-  with_server(() => {
-    (finance, acme) = set_up_in_january()
+  with_partner(undated_from_november, (finance, acme) => {
     since = scenarios.checkpoint()
     _ = send_invoice(acme, Upload { month: "2026-12", extract: two_calls })
     wait(1s)
@@ -335,8 +322,7 @@ fn outline(reply: scenarios.Reply) -> (Int, Int, Int, Text) {
 }
 
 test "a header alone is refused, but an empty file or any one call is reviewed" with scenarios {
-  with_server(() => {
-    (_, acme) = set_up_in_january()
+  with_partner(undated_from_november, (_, acme) => {
     header = Upload { number: "INV-2", extract: "number,seconds" }
     expect is_refused_for("extract", send_invoice(acme, header))
     expect acme.get("/partners/acme/invoices/INV-2").status() == 404
@@ -351,8 +337,7 @@ test "a header alone is refused, but an empty file or any one call is reviewed" 
 
 test "one call is enough, however late it comes" with scenarios {
   set_time_limit(2m)
-  with_server(() => {
-    (_, acme) = set_up_in_january()
+  with_partner(undated_from_november, (_, acme) => {
     junk = "x\n".repeat(100_000)
     late = Upload { number: "INV-4", extract: junk + "447700900123,6000" }
     expect outline(send_invoice(acme, late)) == (201, 100_001, 1, "6.84")
