@@ -1,9 +1,9 @@
 // Tests of the whole server, with invoices that have credits. Each runs with and without dated
 // calls.
-import csv
 import server/scenarios { Reply, TestClient, kill, start, wait }
 import ./scenes {
-  Agreements, Upload, dated_from_december, send_invoice, undated_from_november, with_partner,
+  Agreements, Upload, dated_from_december, refused_field, send_invoice, sheet_rows,
+  undated_from_november, with_partner,
 }
 
 // 2.04 is allowed for the UK, and 10.20 for its mobiles.
@@ -29,17 +29,8 @@ fn amounts(reply: Reply, path: Str = "") -> Text {
   "{reply.text_at("{path}outcome")}, {disputed} of {invoiced}"
 }
 
-fn sheet_rows(finance: TestClient) -> List<Text> {
-  csv.rows(finance.get("/disputes/2026-12").body, ',')[1..].map(row => row[2..].join("|"))
-}
-
 fn last_mail(since: scenarios.Checkpoint) -> Text {
   scenarios.last_as_reply(since.outgoing_calls("MAIL")).body
-}
-
-fn refused_field(reply: Reply) -> Text {
-  expect reply.status() == 400
-  reply.text_at("field")
 }
 
 fn saved(acme: TestClient) -> Reply { acme.get("/partners/acme/invoices/INV-1") }
@@ -57,12 +48,13 @@ test "a credit lowers its destination's dispute, or ends it" with scenarios {
     first = send(acme, [("UK mobile", "-3.00"), ("UK", "2.04"), ("UK mobile", "15.00")])
     expect first.status() == 201 and amounts(first) == "disputed, 1.80 of 14.04"
     expect amounts(first, "destinations.1.") == "disputed, 1.80 of 12.00"
-    expect sheet_rows(finance) == ["UK mobile|1|6000|10.0000|2.00|12.00|1.80"]
+    expect sheet_rows(finance, "2026-12") == ["acme|INV-1|UK mobile|1|6000|10.0000|2.00|12.00|1.80"]
     expect last_mail(since).contains("We dispute 1.80 of the 14.04 invoiced")
 
     second = send(acme, [("UK", "2.04"), ("UK mobile", "15.00"), ("UK mobile", "-4.80")])
     expect second.status() == 200 and second.int_at("revision") == 2
-    expect amounts(second) == "accepted, 0.00 of 12.24" and sheet_rows(finance).is_empty()
+    expect amounts(second) == "accepted, 0.00 of 12.24"
+      and sheet_rows(finance, "2026-12").is_empty()
     expect last_mail(since).contains("We accept all of the 12.24 invoiced")
   })
 }
@@ -76,7 +68,7 @@ test "a refund under its own name lowers the total, and no dispute" with scenari
       == `{"destination":"Refund for December","outcome":"accepted","calls":0,"seconds":0,`
         + `"expected":0.0000,"invoiced":-5.00,"disputed":0.00}`
     expect amounts(acme.get("/partners/acme/invoices"), "invoices.0.") == "disputed, 4.80 of 12.04"
-    expect sheet_rows(finance) == ["UK mobile|1|6000|10.0000|2.00|15.00|4.80"]
+    expect sheet_rows(finance, "2026-12") == ["acme|INV-1|UK mobile|1|6000|10.0000|2.00|15.00|4.80"]
     expect last_mail(since).lines().filter(line => line.starts_with("- "))
       == ["- UK mobile: 4.80 disputed (invoiced 15.00, expected 10.0000)"]
     expect outlasts_restart(acme)
@@ -146,7 +138,8 @@ test "an invoice is refused if we would dispute more than its total" with scenar
     reply = send(acme, [("UK mobile", "15.00"), ("Refund", "-10.20")])
     expect reply.status() == 201 and amounts(reply) == "disputed, 4.80 of 4.80"
 
-    (review, rows, since) = (saved(acme).body, sheet_rows(finance), scenarios.checkpoint())
+    (review, rows, since) =
+      (saved(acme).body, sheet_rows(finance, "2026-12"), scenarios.checkpoint())
     for name in ["Refund", "UK"] {
       refusal = send(acme, [("UK mobile", "15.00"), (name, "-10.21")])
       expect refused_field(refusal) == "charges"
@@ -154,7 +147,7 @@ test "an invoice is refused if we would dispute more than its total" with scenar
         == "charges: add up to 4.79, which is less than the 4.80 that we would dispute. Correct the charges that are too high, or move a credit to another invoice"
     }
 
-    expect saved(acme).body == review and sheet_rows(finance) == rows
+    expect saved(acme).body == review and sheet_rows(finance, "2026-12") == rows
     expect since.outgoing_calls("MAIL").is_empty()
   })
 }

@@ -1,10 +1,9 @@
 // Tests of the whole server, under an agreement that has dated calls.
-import csv
 import tasks
 import server/scenarios { Reply, TestClient, wait }
 import ./scenes {
-  Upload, add_partner, dated_agreement, send_invoice, set_clock, usual_agreement,
-  dated_from_december, with_partner,
+  Upload, add_partner, dated_agreement, dated_from_december, outline, refused_field, send_invoice,
+  set_clock, unmatched_lines, usual_agreement, with_partner,
 }
 
 const call_a = "442071234567,6000,2026-12-01T00:00:00Z"
@@ -12,16 +11,6 @@ const call_b = "447700900123,6000,2026-12-15T10:00:00Z"
 
 fn send(partner: TestClient, number: Str, month: Str, lines: [Text]) -> Reply {
   send_invoice(partner, Upload { number, month, extract: lines.join("\n") })
-}
-
-// Returns the status, the lines, how many of them matched, and the amount disputed.
-fn outline(reply: Reply) -> (Int, Int, Int, Text) {
-  (reply.status(), reply.int_at("lines"), reply.int_at("matched"), reply.json_at("disputed"))
-}
-
-fn unmatched_lines(acme: TestClient, number: Str) -> List<Text> {
-  rows = csv.rows(acme.get("/partners/acme/invoices/{number}/unmatched.csv").body, ',')
-  rows[1..].map(row => row[..2].join(" "))
 }
 
 fn span_of(reply: Reply) -> (Text, Text) {
@@ -36,12 +25,6 @@ fn end_of_mail(since: scenarios.Checkpoint) -> List<Text> {
   lines = scenarios.last_as_reply(since.outgoing_calls("MAIL")).body.lines()
   at = lines.find_where(line => line.starts_with("Lines in the extract")) else panic("it has one")
   lines[at + 1..].filter_map(line => if line == "" { none } else { copy line })
-}
-
-// Returns the message of a reply that refuses the extract.
-fn refusal(reply: Reply) -> Text {
-  expect reply.status() == 400 and reply.text_at("field") == "extract"
-  reply.text_at("message")
 }
 
 test "a line is unmatched for the first reason that fits" with scenarios {
@@ -93,7 +76,9 @@ test "last month's calls are disputed, but an extract with no good start is refu
     expect outline(stale) == (201, 2, 0, "17.04") and has_no_span(stale)
     expect unmatched_lines(acme, "INV-4") == ["1 outside_month", "2 outside_month"]
 
-    expect refusal(send(acme, "INV-4", "2026-12", ["442071234567,6000", "447700900123,6000"]))
+    undated = send(acme, "INV-4", "2026-12", ["442071234567,6000", "447700900123,6000"])
+    expect refused_field(undated) == "extract"
+    expect undated.text_at("message")
       == "extract: no line could be read as a call. Each should be the number called, the whole seconds and the start in UTC, with commas between them, as in 442071234567,60,2026-12-31T23:59:59Z, in UTF-8 and ending in LF or CR LF"
     expect acme.get("/partners/acme/invoices/INV-4").int_at("revision") == 1
   })
@@ -138,10 +123,13 @@ test "calls that aren't in order are refused, and leave the earlier review" with
   with_partner(dated_from_december, (_, acme) => {
     since = scenarios.checkpoint()
     _ = send(acme, "INV-1", "2026-12", [call_a])
-    expect refusal(send(acme, "INV-1", "2026-12", [call_b, call_a]))
+    backward = send(acme, "INV-1", "2026-12", [call_b, call_a])
+    expect refused_field(backward) == "extract"
+    expect backward.text_at("message")
       == "extract: line 2 starts before the last matched call. Calls must be in order of their starts"
-    expect refusal(send(acme, "INV-1", "2026-12", ["x", call_a, call_b, call_a]))
-      .contains("line 4 ")
+
+    repeated = send(acme, "INV-1", "2026-12", ["x", call_a, call_b, call_a])
+    expect refused_field(repeated) == "extract" and repeated.text_at("message").contains("line 4 ")
 
     wait(5s)
     expect acme.get("/partners/acme/invoices/INV-1").int_at("revision") == 1
@@ -160,7 +148,10 @@ test "10,000 calls may start in one second, and no more" with scenarios {
     full = send(acme, "INV-5", "2027-01", lines[..10_000] + [lines[0]])
     expect outline(full) == (201, 10_001, 10_000, "2.04")
     expect unmatched_lines(acme, "INV-5") == ["10001 duplicate"]
-    expect refusal(send(acme, "INV-5", "2027-01", lines))
+
+    crowded = send(acme, "INV-5", "2027-01", lines)
+    expect refused_field(crowded) == "extract"
+    expect crowded.text_at("message")
       == "extract: line 10001 makes over 10000 matched calls that start in one second"
   })
 }
@@ -216,7 +207,8 @@ test "an invoice may not share a second with another of its partner's" with scen
     }
 
     // The extract's own refusals come first.
-    expect refusal(send(acme, "INV-2", "2026-12", [call_b, call_a])).contains("line 2 ")
+    backward = send(acme, "INV-2", "2026-12", [call_b, call_a])
+    expect refused_field(backward) == "extract" and backward.text_at("message").contains("line 2 ")
     wait(5s)
     expect since.outgoing_calls("MAIL").is_empty()
     expect acme.get("/partners/acme/invoices/INV-2").status() == 404

@@ -1,9 +1,5 @@
-import server/scenarios { TestClient, anonymous }
-import ./scenes { Upload, add_partner, send_invoice, signed_in, with_server }
-
-fn rows_of(finance: TestClient, month: Str) -> List<Text> {
-  csv.rows(finance.get("/disputes/{month}").body, ',').map(row => row.join("|"))
-}
+import server/scenarios { anonymous }
+import ./scenes { Upload, add_partner, send_invoice, sheet_rows, signed_in, with_server }
 
 test "a month's sheet has each partner's disputed destinations, and nothing else" with scenarios {
   with_server(() => {
@@ -14,8 +10,7 @@ test "a month's sheet has each partner's disputed destinations, and nothing else
     _ = send_invoice(acme, Upload { number: "INV-2", charges: "[]" })
     _ = send_invoice(acme, Upload { number: "INV-3", month: "2027-02" })
 
-    expect rows_of(finance, "2027-01") == [
-      "partner|invoice|destination|calls|seconds|expected|threshold_percent|invoiced|disputed",
+    expect sheet_rows(finance, "2027-01") == [
       "acme|INV-1|UK mobile|2|6000|10.0000|2.00|15.00|4.80",
       "bolt|INV-1|'=evil()|0|0|0.0000|2.00|1.00|1.00",
     ]
@@ -30,10 +25,10 @@ test "an invoice that's sent again is disputed once, in its latest month" with s
     finance = signed_in("admin")
     acme = add_partner(finance, "acme")
     for _ in 0..2 { _ = send_invoice(acme) }
-    expect rows_of(finance, "2027-01").size == 2
+    expect sheet_rows(finance, "2027-01").size == 1
 
     _ = send_invoice(acme, Upload { month: "2027-02" })
-    expect rows_of(finance, "2027-01").size == 1 and rows_of(finance, "2027-02").size == 2
+    expect sheet_rows(finance, "2027-01").is_empty() and sheet_rows(finance, "2027-02").size == 1
   })
 }
 
@@ -52,16 +47,16 @@ test "the sheet shows one moment, though an invoice is replaced as it's written"
     finance = signed_in("admin")
     acme = add_partner(finance, "acme")
     for number in ["A", "B"] { _ = send_invoice(acme, Upload { number }) }
-    before = rows_of(finance, "2027-01")
+    before = sheet_rows(finance, "2027-01")
 
     (during, _) = simulate(
       only: [],
       () => tasks.all(
-        () => rows_of(finance, "2027-01"),
+        () => sheet_rows(finance, "2027-01"),
         () => send_invoice(acme, Upload { number: "B", month: "2027-02" }),
       ),
     )
 
-    expect during == before or during == before[..2]
+    expect during == before or during == before[..1]
   })
 }

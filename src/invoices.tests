@@ -1,5 +1,5 @@
 import server/scenarios
-import ./scenes { Upload, add_partner, send_invoice, signed_in, with_server }
+import ./scenes { Upload, add_partner, refused_field, send_invoice, signed_in, with_server }
 
 test "the partner and finance download the latest upload's unmatched lines" with scenarios {
   with_server(() => {
@@ -41,8 +41,7 @@ test "a number that couldn't be looked up is refused" with scenarios {
   with_server(() => {
     acme = add_partner(signed_in("admin"), "acme")
     for number in ["./2027-01", "a/../b", `.\2027-01`, "a;."] {
-      reply = send_invoice(acme, Upload { number })
-      expect reply.status() == 400 and reply.text_at("field") == "number"
+      expect refused_field(send_invoice(acme, Upload { number })) == "number"
     }
   })
 }

@@ -1,10 +1,11 @@
 // Runs generated steps on the whole server and on a plain model of SPEC.md and README.md, and
 // compares the reviews, the unmatched lines, the mail and the month's sheets. The model calls none
 // of the server's code.
-import csv
 import json { Json }
 import server/scenarios { TestClient, checkpoint, kill, last_as_reply, start, wait }
-import ./scenes { Upload, add_partner, send_invoice, set_clock, signed_in, with_server }
+import ./scenes {
+  Upload, add_partner, send_invoice, set_clock, sheet_rows, signed_in, unmatched_lines, with_server,
+}
 
 // One partner's id begins with the other's, and the months cross a year's end.
 table Carrier | id: Str {
@@ -310,8 +311,7 @@ fn Model.check_reviews(self, script: TestClient, carrier: Carrier) {
     expect listed.sorted()
       == outcome.listed.map(((place, cents)) => (copy place.title, money(cents))).sorted()
 
-    rows = csv.rows(script.get("{path}/{number.name}/unmatched.csv").body, ',')
-    expect rows[1..].map(row => row[..2].join(" "))
+    expect unmatched_lines(script, number.name)
       == outcome.unmatched.map(((line, reason)) => "{line} {reason}")
 
     dated = json.decode<Dated>(saved.body)
@@ -333,8 +333,8 @@ fn Model.check_sheet(self, finance: TestClient, period: Period) {
   }
 
   // Column 5 is the expected amount, whose rounding is proved.
-  rows = csv.rows(finance.get("/disputes/{period.text}").body, ',')
-  expect rows[1..].map(row => (row[..5] + row[6..]).join("|")).sorted() == expected.sorted()
+  rows = sheet_rows(finance, period.text).map(row => row.split('|').list())
+  expect rows.map(row => (row[..5] + row[6..]).join("|")).sorted() == expected.sorted()
 }
 
 fn compare_with_model(steps: [Step]) {

@@ -1,4 +1,5 @@
 // Helpers for the tests that run the real server on a simulated network, disk and clock.
+import csv
 import json
 import multipart
 import time { YearMonth }
@@ -106,6 +107,31 @@ pub fn send_form(client: TestClient, partner: Str, parts: [multipart.Part]) -> R
 
 pub fn send_invoice(partner: TestClient, upload: Upload = Upload {}) -> Reply {
   send_form(partner, partner.name, upload.parts())
+}
+
+// Returns the status, the lines, how many of them matched, and the amount disputed.
+pub fn outline(reply: Reply) -> (Int, Int, Int, Text) {
+  (reply.status(), reply.int_at("lines"), reply.int_at("matched"), reply.json_at("disputed"))
+}
+
+// Expects a 400, and returns the field that it blames.
+pub fn refused_field(reply: Reply) -> Text {
+  expect reply.status() == 400
+  reply.text_at("field")
+}
+
+// Returns the number and the reason of each of an invoice's unmatched lines.
+pub fn unmatched_lines(partner: TestClient, number: Str) -> List<Text> {
+  sheet = partner.get("/partners/{partner.name}/invoices/{number}/unmatched.csv")
+  csv.rows(sheet.body, ',')[1..].map(row => row[..2].join(" "))
+}
+
+// Expects the month's sheet to have its header, and returns the other rows, with | between cells.
+pub fn sheet_rows(finance: TestClient, month: Str) -> List<Text> {
+  rows = csv.rows(finance.get("/disputes/{month}").body, ',').map(row => row.join("|"))
+  expect rows[0]
+    == "partner|invoice|destination|calls|seconds|expected|threshold_percent|invoiced|disputed"
+  copy rows[1..]
 }
 
 // The window of an invoice for December 2026, for tests that rate calls without the server.

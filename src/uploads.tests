@@ -1,8 +1,8 @@
 import csv
 import server/scenarios { wait }
 import ./scenes {
-  Upload, add_partner, send_form, send_invoice, set_clock, usual_agreement, signed_in, with_server,
-  with_partner, undated_from_november,
+  Upload, add_partner, outline, refused_field, send_form, send_invoice, set_clock, sheet_rows,
+  signed_in, undated_from_november, unmatched_lines, usual_agreement, with_partner, with_server,
 }
 
 // Returns the invoice as it's now shown, but for `notified_at`, which is only added after the
@@ -102,15 +102,12 @@ test "a bad form is refused by its field, and leaves the earlier review" with sc
       (Upload { extract: "44,1\n" + "4".repeat(extract.max_line_bytes + 1) }, "extract"),
     ]
 
-    for (mistake, name) in mistakes {
-      reply = send_invoice(acme, mistake)
-      expect reply.status() == 400 and reply.text_at("field") == name
-    }
+    for (mistake, name) in mistakes { expect refused_field(send_invoice(acme, mistake)) == name }
 
     usual = Upload {}
     parts = usual.parts()
-    expect send_form(acme, "acme", parts[..3]).text_at("field") == "extract"
-    expect send_form(acme, "acme", parts.reversed()).text_at("field") == "number"
+    expect refused_field(send_form(acme, "acme", parts[..3])) == "extract"
+    expect refused_field(send_form(acme, "acme", parts.reversed())) == "number"
     expect send_form(acme, "acme", parts + [:field("month", "2027-02")]).status() == 400
     expect saved_review(acme) == first.body
   })
@@ -221,41 +218,34 @@ test "a long list of unmatched lines is saved whole, or the earlier review stays
 
 const two_calls = "442071234567,6000\n447700900123,6000\n"
 
-fn is_refused_for(name: Str, reply: scenarios.Reply) -> Bool {
-  reply.status() == 400 and reply.text_at("field") == name
-}
-
-fn is_on_sheet(finance: scenarios.TestClient, month: Str) -> Bool {
-  finance.get("/disputes/{month}").body.contains("INV-1")
-}
-
 test "an invoice may only move to a month that has begun" with scenarios {
   with_partner(undated_from_november, (finance, acme) => {
     since = scenarios.checkpoint()
     first = send_invoice(acme, Upload { month: "2026-12", extract: two_calls })
     expect first.status() == 201 and first.json_at("disputed") == "4.80"
+    row = "acme|INV-1|UK mobile|1|6000|10.0000|2.00|15.00|4.80"
     for month in ["9999-12", "2072-01", "2027-02"] {
-      expect is_refused_for("month", send_invoice(acme, Upload { month, extract: two_calls }))
-      expect not is_on_sheet(finance, month)
+      expect refused_field(send_invoice(acme, Upload { month, extract: two_calls })) == "month"
+      expect sheet_rows(finance, month).is_empty()
     }
 
-    expect saved_review(acme) == first.body and is_on_sheet(finance, "2026-12")
+    expect saved_review(acme) == first.body and sheet_rows(finance, "2026-12") == [row]
     expect since.outgoing_calls("MAIL").size == 1
 
     moved = send_invoice(acme, Upload { month: "2027-01", extract: two_calls })
     expect moved.status() == 200 and moved.int_at("revision") == 2
-    expect is_on_sheet(finance, "2027-01") and not is_on_sheet(finance, "2026-12")
+    expect sheet_rows(finance, "2027-01") == [row] and sheet_rows(finance, "2026-12").is_empty()
   })
 }
 
 test "a month begins at midnight UTC, whether or not it has an agreement" with scenarios {
   with_partner([], (finance, acme) => {
     february = Upload { number: "INV-6", month: "2027-02", extract: two_calls }
-    expect is_refused_for("month", send_invoice(acme, february))
+    expect refused_field(send_invoice(acme, february)) == "month"
     expect finance.put("/partners/acme/agreements/2027-02", usual_agreement).status() == 204
 
     set_clock("2027-01-31T23:59:59Z")
-    expect is_refused_for("month", send_invoice(acme, february))
+    expect refused_field(send_invoice(acme, february)) == "month"
     set_clock("2027-02-01T00:00:00Z")
     expect send_invoice(acme, february).status() == 201
   })
@@ -277,8 +267,10 @@ test "an invoice that's already in a later month can be read and replaced" with 
     wait(1s)
     set_clock("2027-01-07T12:00:00Z")
 
-    expect is_refused_for("month", send_invoice(acme, march))
-    expect saved_review(acme) == first.body and is_on_sheet(signed_in("admin"), "2027-03")
+    expect refused_field(send_invoice(acme, march)) == "month"
+    expect saved_review(acme) == first.body
+    expect sheet_rows(signed_in("admin"), "2027-03")
+      == ["acme|INV-1|UK mobile|2|6000|10.0000|2.00|15.00|4.80"]
     expect send_invoice(acme, Upload { month: "2027-01" }).int_at("revision") == 2
   })
 }
@@ -304,7 +296,7 @@ test "an extract in the wrong format is refused, and leaves the earlier review" 
     for contents in wrong_formats {
       parts = usual.parts()[..3] + [:file("extract", "calls.csv", "text/csv", contents)]
       reply = send_form(acme, "acme", parts)
-      expect is_refused_for("extract", reply)
+      expect refused_field(reply) == "extract"
       expect reply.text_at("message")
         == "extract: no line could be read as a call. Each should be the number called, a comma and the whole seconds, as in 442071234567,60, in UTF-8 and ending in LF or CR LF"
     }
@@ -316,22 +308,16 @@ test "an extract in the wrong format is refused, and leaves the earlier review" 
   })
 }
 
-// Returns the status, the lines, how many of them matched, and the amount disputed.
-fn outline(reply: scenarios.Reply) -> (Int, Int, Int, Text) {
-  (reply.status(), reply.int_at("lines"), reply.int_at("matched"), reply.json_at("disputed"))
-}
-
 test "a header alone is refused, but an empty file or any one call is reviewed" with scenarios {
   with_partner(undated_from_november, (_, acme) => {
     header = Upload { number: "INV-2", extract: "number,seconds" }
-    expect is_refused_for("extract", send_invoice(acme, header))
+    expect refused_field(send_invoice(acme, header)) == "extract"
     expect acme.get("/partners/acme/invoices/INV-2").status() == 404
     expect outline(send_invoice(acme, Upload { ..header, extract: "" })) == (201, 0, 0, "17.04")
 
     elsewhere = Upload { number: "INV-3", extract: "number,seconds\n15551234,60\n" }
     expect outline(send_invoice(acme, elsewhere)) == (201, 2, 0, "17.04")
-    rows = csv.rows(acme.get("/partners/acme/invoices/INV-3/unmatched.csv").body, ',')
-    expect rows[1..].map(row => row[..2].join("|")) == ["1|bad_number", "2|no_destination"]
+    expect unmatched_lines(acme, "INV-3") == ["1 bad_number", "2 no_destination"]
   })
 }
 
@@ -341,7 +327,7 @@ test "one call is enough, however late it comes" with scenarios {
     junk = "x\n".repeat(100_000)
     late = Upload { number: "INV-4", extract: junk + "447700900123,6000" }
     expect outline(send_invoice(acme, late)) == (201, 100_001, 1, "6.84")
-    expect is_refused_for("extract", send_invoice(acme, Upload { number: "INV-5", extract: junk }))
+    expect refused_field(send_invoice(acme, Upload { number: "INV-5", extract: junk })) == "extract"
 
     // The refused list was too long to be held in memory, and nothing is left of it on the disk.
     expect scenarios.count_files_containing("1,unreadable,x") == 1
