@@ -3,15 +3,14 @@ import server/saved_state
 import server/scenarios { TestClient, anonymous }
 import ./main
 import ./scenes {
-  add_partner, details_of, restart_with_admin, send_invoice, signed_in, usual_settings, with_server,
+  add_partner, add_staff, can_log_in, details_of, restart_with_admin, send_invoice, set_password,
+  signed_in, try_password, usual_settings, with_server,
 }
-
-const fay = `{"name":"fay","password":"fay password"}`
 
 test "an admin adds a member of finance, who works until they're removed" with scenarios {
   with_server(() => {
     admin = signed_in("admin")
-    id = admin.post("/staff", fay).text_at("id")
+    id = add_staff(admin, "fay").text_at("id")
     expect admin.get("/staff").int_at("staff.size") == 2
 
     finance = signed_in("fay")
@@ -26,24 +25,22 @@ test "only an admin manages the staff, and can't remove themselves" with scenari
     admin = signed_in("admin")
     admin_id = admin.get("/staff").text_at("staff.0.id")
     expect admin.delete("/staff/{admin_id}").status() == 403
-    expect anonymous().post("/staff", fay).status() == 401
+    expect add_staff(anonymous(), "fay").status() == 401
 
-    _ = admin.post("/staff", fay)
+    _ = add_staff(admin, "fay")
     finance = signed_in("fay")
     expect finance.get("/staff").status() == 403
-    expect finance.post("/staff", `{"name":"gil","password":"gil password"}`).status() == 403
+    expect add_staff(finance, "gil").status() == 403
     expect finance.delete("/staff/{admin_id}").status() == 403
   })
 }
 
 test "a new password replaces the old one" with scenarios {
   with_server(() => {
-    _ = signed_in("admin").post("/staff", fay)
-    change = `{"password":"fay password","new_password":"a better password"}`
-    expect signed_in("fay").put("/password", change).status() == 200
-    expect anonymous().post("/login", fay).status() == 401
-    expect anonymous().post("/login", fay.replace("fay password", "a better password")).status()
-      == 200
+    _ = add_staff(signed_in("admin"), "fay")
+    expect set_password("fay", to: "a better password").status() == 200
+    expect not can_log_in("fay")
+    expect try_password("fay", "a better password").status() == 200
   })
 }
 
@@ -60,15 +57,11 @@ fn roll_call(admin: TestClient) -> List<Text> {
   staff_seen_by(admin).map(one => if one.is_admin { "{one.name} (admin)" } else { one.name })
 }
 
-fn login_status(name: Str) -> Int {
-  anonymous().post("/login", "name={name}&password={name}+password", :form).status()
-}
-
 test "an admin who has left is removed by a later one, and stays out" with scenarios {
   with_server(() => {
     admin = signed_in("admin")
     acme = add_partner(admin, "acme")
-    expect admin.post("/staff", `{"name":"dana","password":"dana password"}`).status() == 201
+    expect add_staff(admin, "dana").status() == 201
 
     restart_with_admin("carol")
     carol = signed_in("carol")
@@ -80,9 +73,9 @@ test "an admin who has left is removed by a later one, and stays out" with scena
     expect admin.delete(path_of("carol", carol)).status() == 403
 
     expect carol.delete(path_of("admin", carol)).status() == 204
-    expect admin.get("/partners").status() == 401 and login_status("admin") == 401
+    expect admin.get("/partners").status() == 401 and not can_log_in("admin")
     restart_with_admin("admin")
-    expect admin.get("/partners").status() == 401 and login_status("admin") == 401
+    expect admin.get("/partners").status() == 401 and not can_log_in("admin")
     expect roll_call(carol) == ["dana", "carol (admin)"]
     expect send_invoice(acme).status() == 201
 
@@ -149,7 +142,7 @@ test "a new admin removes each of those that an earlier build saved" with scenar
     for name in ["admin", "carol"] {
       expect signed_in(name).delete(path_of("erin", erin)).status() == 403
       expect erin.delete(path_of(name, erin)).status() == 204
-      expect login_status(name) == 401
+      expect not can_log_in(name)
     }
   })
 }

@@ -1,5 +1,5 @@
 import server/scenarios { wait }
-import ./scenes { add_partner, send_invoice, signed_in, usual_agreement, with_server }
+import ./scenes { add_partner, add_staff, send_invoice, signed_in, usual_agreement, with_server }
 
 test "finance lists and revokes a partner's keys" with scenarios {
   with_server(() => {
@@ -37,7 +37,7 @@ test "a partner's key can't set its prices or make keys" with scenarios {
 test "a key outlasts the member of staff who made it" with scenarios {
   with_server(() => {
     admin = signed_in("admin")
-    id = admin.post("/staff", `{"name":"fay","password":"fay password"}`).text_at("id")
+    id = add_staff(admin, "fay").text_at("id")
     acme = add_partner(signed_in("fay"), "acme")
     expect admin.delete("/staff/{id}").status() == 204
     expect send_invoice(acme).status() == 201
@@ -47,7 +47,7 @@ test "a key outlasts the member of staff who made it" with scenarios {
 test "an admin finds and replaces a key that a leaver made" with scenarios {
   with_server(() => {
     admin = signed_in("admin")
-    leaver = admin.post("/staff", `{"name":"fay","password":"fay password"}`).text_at("id")
+    leaver = add_staff(admin, "fay").text_at("id")
     acme = add_partner(signed_in("fay"), "acme")
     expect admin.delete("/staff/{leaver}").status() == 204
     wait(1m)

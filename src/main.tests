@@ -7,8 +7,8 @@ import server/two_worlds
 import server/verbs { Verbs }
 import ./access
 import ./scenes {
-  Upload, add_partner, details_of, send_form, send_invoice, signed_in, usual_agreement,
-  usual_settings, with_server,
+  Upload, add_partner, add_staff, details_of, send_form, send_invoice, set_password, signed_in,
+  usual_agreement, usual_settings, with_server,
 }
 
 fn replace_a_review(with_faults: fn(fn() -> scenarios.Reply) -> scenarios.Reply) {
@@ -69,9 +69,8 @@ fn set_up_partner(name: Str) -> Customer {
   _ = send_invoice(script, Upload { number: "{name}-1", extract: "44,60\n1,1,{name}\n" })
 
   // The searches can't guess a password, so this shows them a change of one that works.
-  _ = finance.post("/staff", `{"name":"NAME","password":"NAME password"}`.replace("NAME", name))
-  change = `{"password":"NAME password","new_password":"another password"}`.replace("NAME", name)
-  expect signed_in(name).put("/password", change).status() == 200
+  _ = add_staff(finance, name)
+  expect set_password(name, to: "another password").status() == 200
 
   key = finance.post("/partners/{name}/keys", `{"label":"spare"}`)
   spare =

@@ -2,9 +2,10 @@
 // compares the reviews, the unmatched lines, the mail and the month's sheets. The model calls none
 // of the server's code.
 import json { Json }
-import server/scenarios { TestClient, checkpoint, kill, last_as_reply, start, wait }
+import server/scenarios { Reply, TestClient, checkpoint, kill, last_as_reply, start, wait }
 import ./scenes {
-  Upload, add_partner, send_invoice, set_clock, sheet_rows, signed_in, unmatched_lines, with_server,
+  Upload, add_partner, refused_field, send_invoice, set_clock, sheet_rows, signed_in,
+  unmatched_lines, with_server,
 }
 
 // One partner's id begins with the other's, and the months cross a year's end.
@@ -153,8 +154,6 @@ fn Bill.reason_for(self, call: Call, tariff: Tariff, now: Str, matched: [Call]) 
   if tariff.is_dated and matched.has(call) { "duplicate" } else { none }
 }
 
-type OutOfOrder { line: Int }
-
 fn Bill.outcome(self, tariff: Tariff, now: Str) -> Outcome {
   var unmatched = List.filled_by(@junk.size, at => (at + 1, copy @junk[at].reason))
   var matched = List<Call>()
@@ -163,7 +162,7 @@ fn Bill.outcome(self, tariff: Tariff, now: Str) -> Outcome {
     reason = @reason_for(call, tariff, now, matched)
     is_early = matched.any(earlier => Int(earlier.start) > Int(call.start))
     if tariff.is_dated and is_early and (reason is none or reason == "duplicate") {
-      fail OutOfOrder { line }
+      fail Refusal.out_of_order(line)
     }
 
     if reason is some(why) { unmatched.push((line, why)) } else { matched.push(call) }
@@ -220,50 +219,48 @@ fn Model.tariff_in(self, carrier: Carrier, period: Period) -> Tariff? {
   try Period.all[..Int(period) + 1].filter_map(first => @tariffs.get((carrier, first))).last()
 }
 
+type Refusal = bad_field(Text) | no_agreement | out_of_order(line: Int) | overlap(Number)
+
+fn Refusal.is_given_by(self, reply: Reply) -> Bool {
+  match self {
+    :bad_field(name) => refused_field(reply) == name
+    :no_agreement => reply.status() == 409 and reply.text_at("error") == "no_agreement"
+    :out_of_order(line) =>
+      refused_field(reply) == "extract" and reply.contains("extract: line {line} ")
+    :overlap(number) =>
+      reply.status() == 409 and reply.text_at("message").ends_with("invoice {number.name}")
+  }
+}
+
+// Returns what the upload should save, or fails with the first refusal that fits.
+fn Model.review(self, carrier: Carrier, bill: Bill) -> Outcome {
+  if bill.total() < 0 { fail Refusal.bad_field("charges") }
+  if Int(bill.period) > Int(@this_month) { fail Refusal.bad_field("month") }
+  tariff = @tariff_in(carrier, bill.period) else fail Refusal.no_agreement
+
+  has_call = bill.calls.any(call => not tariff.is_dated or call.start is not :missing)
+  if not has_call and bill.junk.size + bill.calls.size > 0 { fail Refusal.bad_field("extract") }
+
+  outcome = bill.outcome(tariff, @now)
+  if outcome.disputes.sum(dispute => dispute.disputed) > outcome.invoiced {
+    fail Refusal.bad_field("charges")
+  }
+
+  for (owner, number), other in @outcomes {
+    if owner == carrier and number != bill.number and other.overlaps(outcome) {
+      fail Refusal.overlap(number)
+    }
+  }
+
+  outcome
+}
+
 fn Model.upload(edit self, script: TestClient, carrier: Carrier, bill: Bill) {
   since = checkpoint()
   reply = send_invoice(script, bill.upload())
   wait(1s)
-  if bill.total() < 0 {
-    expect reply.status() == 400 and reply.text_at("field") == "charges"
-    expect since.outgoing_calls("MAIL").is_empty()
-    return
-  }
-
-  if Int(bill.period) > Int(@this_month) {
-    expect reply.status() == 400 and reply.text_at("field") == "month"
-    expect since.outgoing_calls("MAIL").is_empty()
-    return
-  }
-
-  if @tariff_in(carrier, bill.period) is not some(tariff) {
-    expect reply.status() == 409 and since.outgoing_calls("MAIL").is_empty()
-    return
-  }
-
-  has_call = bill.calls.any(call => not tariff.is_dated or call.start is not :missing)
-  if not has_call and bill.junk.size + bill.calls.size > 0 {
-    expect reply.status() == 400 and reply.text_at("field") == "extract"
-    expect since.outgoing_calls("MAIL").is_empty()
-    return
-  }
-
-  outcome = bill.outcome(tariff, @now) catch early {
-    expect reply.status() == 400 and reply.contains("extract: line {early.line} ")
-    expect since.outgoing_calls("MAIL").is_empty()
-    return
-  }
-
-  if outcome.disputes.sum(dispute => dispute.disputed) > outcome.invoiced {
-    expect reply.status() == 400 and reply.text_at("field") == "charges"
-    expect since.outgoing_calls("MAIL").is_empty()
-    return
-  }
-
-  for (owner, number), other in @outcomes {
-    if owner != carrier or number == bill.number or not other.overlaps(outcome) { continue }
-    expect reply.status() == 409 and reply.text_at("message").ends_with("invoice {number.name}")
-    expect since.outgoing_calls("MAIL").is_empty()
+  outcome = @review(carrier, bill) catch refusal {
+    expect refusal.is_given_by(reply) and since.outgoing_calls("MAIL").is_empty()
     return
   }
 
@@ -286,7 +283,7 @@ fn Model.upload(edit self, script: TestClient, carrier: Carrier, bill: Bill) {
       .sorted()
 
   reasons = outcome.reasons().map((reason, count) => "{reason}: {count}")
-  expect reasons.all(line => email.body.lines().has(line) == tariff.is_dated)
+  expect reasons.all(line => email.body.lines().has(line) == outcome.tariff.is_dated)
 }
 
 data Dated is Json {

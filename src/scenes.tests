@@ -19,7 +19,7 @@ pub fn usual_settings() -> List<Text> {
 pub fn with_server(scene: fn()) { scenarios.run(main.main, settings: usual_settings(), scene) }
 
 pub fn restart_with_admin(name: Str) {
-  scenarios.start(["ADMIN_NAME={name}", "ADMIN_PASSWORD={name} password"])
+  scenarios.start(["ADMIN_NAME={name}", "ADMIN_PASSWORD={password_of(name)}"])
 }
 
 // A scene begins on 1 March 2027. Moving far ahead ends finance's session.
@@ -28,9 +28,32 @@ pub fn set_clock(to: Str) {
   scenarios.move_clock(moment - Moment.from_ms(scenarios.checkpoint().at))
 }
 
+// Each member of staff starts with this password.
+pub fn password_of(name: Str) -> Text { "{name} password" }
+
+pub fn add_staff(admin: TestClient, name: Str) -> Reply {
+  admin.post("/staff", json.object().put("name", name).put("password", password_of(name)).finish())
+}
+
+pub fn set_password(name: Str, to: Str) -> Reply {
+  change = json.object().put("password", password_of(name)).put("new_password", to)
+  signed_in(name).put("/password", change.finish())
+}
+
+pub fn try_password(name: Str, password: Str) -> Reply {
+  anonymous().post("/login", json.object().put("name", name).put("password", password).finish())
+}
+
+pub fn can_log_in(name: Str) -> Bool {
+  status = try_password(name, password_of(name)).status()
+  expect status is 200 | 401
+  status == 200
+}
+
+// This logs in by a form, so that the tests cover that as well as JSON.
 pub fn signed_in(name: Str) -> TestClient {
-  login = anonymous().post("/login", "name={name}&password={name}+password", :form)
-  as_user(name).with_login(login)
+  form = "name={name}&password={password_of(name).replace(" ", "+")}"
+  as_user(name).with_login(anonymous().post("/login", form, :form))
 }
 
 pub fn details_of(partner: Str) -> Text {

@@ -1,7 +1,7 @@
 // Runs generated restarts, additions and removals on the whole server, and compares who can get in
 // and who can remove whom with a plain model of README.md. The model knows nothing of roles.
-import server/scenarios { TestClient, anonymous, kill, power_loss, start, wait }
-import ./scenes { restart_with_admin, signed_in, with_server }
+import server/scenarios { TestClient, power_loss, start, wait }
+import ./scenes { add_staff, can_log_in, restart_with_admin, signed_in, with_server }
 
 type Name = admin | carol | dana | erin
 
@@ -27,8 +27,7 @@ fn Model.start_with(edit self, name: Name) {
 }
 
 fn Model.add(edit self, by: Size, name: Name) {
-  body = `{"name":"NAME","password":"NAME password"}`.replace("NAME", name.name)
-  status = @staff[by].session.post("/staff", body).status()
+  status = add_staff(@staff[by].session, name.name).status()
   expect status == if not @staff[by].is_admin { 403 } else if @has(name) { 409 } else { 201 }
   if status == 201 { @join(name, is_admin: false) }
 }
@@ -58,8 +57,7 @@ fn Model.check_access(self) {
     expect person.session.get("/partners").status() == 401
     if @has(person.name) { continue }
     wait(5m, jumps: 1)  // Wrong logins that come close together are slowed down.
-    login = "name={person.name.name}&password={person.name.name}+password"
-    expect anonymous().post("/login", login, :form).status() == 401
+    expect not can_log_in(person.name.name)
   }
 }
 
