@@ -15,13 +15,7 @@ cd "$folder"
 # DISPUTING, in as short a row as there can be. Otherwise it's accepted.
 month() {
   echo "month $*"
-  awk -v size="$3" 'BEGIN {
-    printf "{\"threshold_percent\":0,\"destinations\":["
-    for (d = 1000; d < 1000 + size; d++) {
-      printf "%s{\"name\":\"%0100d\",\"price_per_minute\":1000,\"prefixes\":[\"%d\"]}", (d > 1000 ? "," : ""), d, d
-    }
-    print "]}"
-  }' >agreement.json
+  large_agreement %0100d 1000 threshold=0 destinations="$3" >agreement.json
   seq -f %g,60 1000 $((999 + $3)) >calls.csv
   awk -v size="$3" 'BEGIN {
     printf "[{\"destination\":\"%0100d\",\"amount\":100}", 1000

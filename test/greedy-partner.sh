@@ -5,14 +5,7 @@
 export STET_MEMORY=512M
 export SMTP=127.0.0.1:$((PORT + 1))  # No relay is there, which keeps the mail out of the log.
 
-awk 'BEGIN {
-  printf "{\"threshold_percent\":2,\"destinations\":["
-  for (d = 1000; d < 6000; d++) {
-    printf "%s{\"name\":\"%0100d\",\"price_per_minute\":1,\"prefixes\":[\"%d\"]}", (d > 1000 ? "," : ""), d, d
-  }
-  print "]}"
-}' >agreement.json
-
+large_agreement %0100d 1 >agreement.json
 seq -f %g,60 1000 5999 >every-destination.csv
 junk_charges x >junk.json
 echo '[]' >none.json

@@ -3,20 +3,9 @@
 . "$(dirname "$0")/helpers/server.sh"
 export SMTP=127.0.0.1:$((PORT + 1))  # No relay is there, which keeps the mail out of the log.
 
-awk 'BEGIN {
-  printf "{\"threshold_percent\":2,\"destinations\":["
-  for (d = 0; d < 5000; d++) {
-    printf "%s{\"name\":\"D%d\",\"price_per_minute\":0.10,\"prefixes\":[\"%d\"]}", (d ? "," : ""), d, 10000 + d
-  }
-  print "]}"
-}' >agreement.json
-
-awk 'BEGIN {
-  for (d = 0; d < 5000; d++) printf "%s{\"destination\":\"D%d\",\"amount\":1.00}", (d ? "," : "["), d
-  print "]"
-}' >charges.json
-
-seq -f %g,600 10000 14999 >calls.csv
+large_agreement D%d 0.10 >agreement.json
+full_charges D%d 1.00 >charges.json
+seq -f %g,600 1000 5999 >calls.csv
 
 start
 log_in
@@ -37,7 +26,7 @@ expect_sheet 2026-12 zz.csv
 
 key=$(add_partner a @agreement.json)
 test "$(send_invoice a "$key" A 2026-12 charges.json /dev/null)" = 201
-printf 'a,A,D%d,0,0,0.0000,2.00,1.00,1.00\r\n' $(seq 0 4999) >a.csv
+printf 'a,A,D%d,0,0,0.0000,2.00,1.00,1.00\r\n' $(seq 1000 5999) >a.csv
 expect_sheet 2026-12 a.csv zz.csv
 
 stop

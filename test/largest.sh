@@ -12,23 +12,12 @@ start
 log_in
 
 # 5,000 destinations of 150 prefixes each, which is nearly 8 MiB.
-awk 'BEGIN {
-  printf "{\"threshold_percent\":2,\"destinations\":["
-  for (d = 1000; d < 6000; d++) {
-    printf "%s{\"name\":\"to %d\",\"price_per_minute\":0.01,\"prefixes\":[", (d > 1000 ? "," : ""), d
-    for (p = 0; p < 150; p++) printf "%s\"%d%03d\"", (p ? "," : ""), d, p
-    printf "]}"
-  }
-  print "]}"
-}' >agreement.json
+large_agreement 'to %d' 0.01 prefixes=150 >agreement.json
 key=$(add_partner acme @agreement.json)
 call "$token" /partners/acme/agreements/2020-01 -f >saved-agreement.json
 expect saved-agreement.json '"5999149"'
 
-awk 'BEGIN {
-  for (d = 1000; d < 6000; d++) printf "%s{\"destination\":\"to %d\",\"amount\":40}", (d > 1000 ? "," : "["), d
-  print "]"
-}' >charges.json
+full_charges 'to %d' 40 >charges.json
 
 # 20 million lines. Each destination has 3,800 calls of a minute, so 38.00 is expected, 38.76 is
 # allowed and 1.24 is disputed. The other million lines have no destination.

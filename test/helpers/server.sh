@@ -40,14 +40,41 @@ add_partner() {
   call "$token" "/partners/$1/keys" -f --json '{"label":"billing"}' | text_field key
 }
 
-# junk_charges TEXT prints the most charges that an invoice may have. None is for an agreed
-# destination, and each one's name is 100 bytes long, since it has TEXT 96 times.
-junk_charges() {
-  TEXT=$1 awk 'BEGIN {
-    for (i = 0; i < 96; i++) padding = padding ENVIRON["TEXT"]
-    for (d = 1000; d < 6000; d++) printf "%s{\"destination\":\"%d%s\",\"amount\":1}", (d > 1000 ? "," : "["), d, padding
+# large_agreement NAME_FORMAT PRICE [SETTING=VALUE...] prints an agreement whose destinations are
+# numbered from 1000. Each one's name is its number in printf's NAME_FORMAT. Its prefix is its number
+# too, or if it has several, they have three more digits. The first line of awk has the settings.
+large_agreement() {
+  name_format=$1 price=$2
+  shift 2
+  awk -v name="$name_format" -v price="$price" '
+    BEGIN { destinations = 5000; prefixes = 1; threshold = 2 }
+    END {
+      printf "{\"threshold_percent\":%s,\"destinations\":[", threshold
+      for (d = 1000; d < 1000 + destinations; d++) {
+        printf "%s{\"name\":\"" name "\",\"price_per_minute\":%s,\"prefixes\":[", (d > 1000 ? "," : ""), d, price
+        if (prefixes == 1) printf "\"%d\"", d
+        else for (p = 0; p < prefixes; p++) printf "%s\"%d%03d\"", (p ? "," : ""), d, p
+        printf "]}"
+      }
+      print "]}"
+    }' "$@" /dev/null
+}
+
+# full_charges NAME_FORMAT AMOUNT prints the most charges that an invoice may have. They're numbered
+# and named as large_agreement's destinations are.
+full_charges() {
+  NAME=$1 awk -v amount="$2" 'BEGIN {
+    for (d = 1000; d < 6000; d++) {
+      printf "%s{\"destination\":\"" ENVIRON["NAME"] "\",\"amount\":%s}", (d > 1000 ? "," : "["), d, amount
+    }
     print "]"
   }'
+}
+
+# junk_charges TEXT prints that many charges of 1.00. None is for an agreed destination, and each
+# one's name is 100 bytes long, since it has TEXT 96 times.
+junk_charges() {
+  full_charges "%d$(for _ in $(seq 96); do printf %s "$1"; done)" 1
 }
 
 # send_invoice PARTNER KEY NUMBER MONTH CHARGES_FILE EXTRACT_FILE prints the status, and leaves the
