@@ -3,8 +3,8 @@ import server/saved_state
 import server/scenarios { TestClient, anonymous }
 import ./main
 import ./scenes {
-  add_partner, add_staff, can_log_in, details_of, restart_with_admin, send_invoice, set_password,
-  signed_in, try_password, usual_settings, with_server,
+  add_partner, add_staff, can_log_in, details_of, password_of, restart_with_admin, send_invoice,
+  set_password, signed_in, try_password, usual_settings, with_server,
 }
 
 test "an admin adds a member of finance, who works until they're removed" with scenarios {
@@ -44,6 +44,14 @@ test "a new password replaces the old one" with scenarios {
   })
 }
 
+test "logging out ends only that session" with scenarios {
+  with_server(() => {
+    (first, second) = (signed_in("admin"), signed_in("admin"))
+    expect first.post("/logout", "").status() == 204
+    expect [first, second].map(session => session.get("/partners").status()) == [401, 200]
+  })
+}
+
 fn staff_seen_by(admin: TestClient) -> List<StaffView> {
   json.try_decode<StaffList>(admin.get("/staff").body)?.staff else panic("they aren't an admin")
 }
@@ -55,6 +63,16 @@ fn path_of(name: Str, admin: TestClient) -> Text {
 
 fn roll_call(admin: TestClient) -> List<Text> {
   staff_seen_by(admin).map(one => if one.is_admin { "{one.name} (admin)" } else { one.name })
+}
+
+test "an ADMIN_NAME that a member of staff has, in any case, changes nothing" with scenarios {
+  with_server(() => {
+    admin = signed_in("admin")
+    _ = add_staff(admin, "dana")
+    restart_with_admin("DANA")
+    expect roll_call(admin) == ["admin (admin)", "dana"]
+    expect can_log_in("dana") and try_password("dana", password_of("DANA")).status() == 401
+  })
 }
 
 test "an admin who has left is removed by a later one, and stays out" with scenarios {

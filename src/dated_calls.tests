@@ -282,3 +282,69 @@ test "in any order, only one of the uploads that share a call is saved" with sce
     expect scenarios.stored_rows("invoices").size == 1
   })
 }
+
+fn call_on_day(day: Int) -> Text { "447700900123,6000,2026-12-{day.zero_pad(2)}T10:00:00Z" }
+
+fn billing_days(number: Str, days: [Int]) -> Upload {
+  Upload {
+    number,
+    month: "2026-12",
+    charges: `[{"destination":"UK mobile","amount":10.00}]`,
+    extract: days.map(call_on_day).join("\n"),
+  }
+}
+
+test "an overlap names the first invoice by number, and that isn't logged" with scenarios {
+  with_partner(dated_from_december, (_, acme) => {
+    // The second pair can't be in a line of the log by chance.
+    (a, b) = each(("A", "B"), ("A-private", "B-private"))
+    expect send_invoice(acme, billing_days(b, [5])).status() == 201
+    expect send_invoice(acme, billing_days(a, [20])).status() == 201
+    wait(5s)
+
+    since = scenarios.checkpoint()
+    expect overlaps(a, send_invoice(acme, billing_days("C", [1, 25])))
+    wait(5s)
+    expect since.was_logged("409") and not since.was_logged("invoice {a}")
+    expect since.places_reached("A-private").is_empty()
+  })
+}
+
+test "an invoice that's over-credited is refused for that, and not for its overlap" with scenarios {
+  with_partner(dated_from_december, (_, acme) => {
+    _ = send_invoice(acme, billing_days("A", [20]))
+    charges = `[{"destination":"UK mobile","amount":30},{"destination":"Refund","amount":-25}]`
+    reply = send_invoice(acme, Upload { ..billing_days("C", [1, 25]), charges })
+    expect refused_field(reply) == "charges"
+    expect reply.contains("add up to 5.00, which is less than the 9.60 that we would dispute")
+  })
+}
+
+test "an invoice that moves to a month without dated calls frees its span" with scenarios {
+  with_partner(dated_from_december, (_, acme) => {
+    for (number, day) in [("B", 5), ("A", 20)] {
+      _ = send_invoice(acme, billing_days(number, [day]))
+    }
+
+    moved = send_invoice(acme, Upload { ..billing_days("A", [20]), month: "2026-11" })
+    expect moved.status() == 200 and moved.int_at("revision") == 2
+    expect has_no_span(moved) and not moved.contains("unmatched_by_reason")
+    expect outline(send_invoice(acme, billing_days("C", [20]))) == (201, 1, 1, "0.00")
+  })
+}
+
+test "a cell that isn't CSV is only unreadable if it's one of the first two" with scenarios {
+  with_partner(dated_from_december, (_, acme) => {
+    reply = send(acme, "INV-1", "2026-12", [
+      call_on_day(5) + `,19" rack`,
+      `447700900123,60,19" rack`,
+      `447700900123,"60,2026-12-05T10:00:00Z`,
+      `x,60,19" rack`,
+      "{call_on_day(6)}\r{call_on_day(7)}",
+    ])
+    expect reply.status() == 201 and reply.int_at("matched") == 1
+    expect unmatched_lines(acme, "INV-1")
+      == ["2 bad_time", "3 unreadable", "4 bad_number", "5 unreadable"]
+    expect reply.json_at("unmatched_by_reason") == `{"bad_time":1,"unreadable":2,"bad_number":1}`
+  })
+}

@@ -1,5 +1,8 @@
 import server/scenarios { anonymous }
-import ./scenes { Upload, add_partner, send_invoice, sheet_rows, signed_in, with_server }
+import ./scenes {
+  Upload, add_partner, send_invoice, sheet_rows, signed_in, undated_from_november, with_partner,
+  with_server,
+}
 
 test "a month's sheet has each partner's disputed destinations, and nothing else" with scenarios {
   with_server(() => {
@@ -58,5 +61,20 @@ test "the sheet shows one moment, though an invoice is replaced as it's written"
     )
 
     expect during == before or during == before[..1]
+  })
+}
+
+test "a partner's rows are in the order of their numbers' bytes" with scenarios {
+  with_partner(undated_from_november, (finance, acme) => {
+    charges = `[{"destination":"UK","amount":1.00}]`
+    for number in ["inv-1", "INV-9", "INV-10", "INV-1", "007"] {
+      upload = Upload { number, month: "2026-11", charges, extract: "" }
+      expect send_invoice(acme, upload).status() == 201
+    }
+
+    expect sheet_rows(finance, "2026-11")
+      == ["'007", "INV-1", "INV-10", "INV-9", "inv-1"].map(number => {
+        "acme|{number}|UK|0|0|0.0000|2.00|1.00|1.00"
+      })
   })
 }

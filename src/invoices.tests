@@ -36,6 +36,28 @@ test "a partner lists its own invoices, a page at a time" with scenarios {
   })
 }
 
+fn numbers_in(page: scenarios.Reply) -> List<Text> {
+  List.filled_by(page.int_at("invoices.size"), at => page.text_at("invoices.{at}.number"))
+}
+
+test "a page has 50 invoices, unless it's asked for 1 to 200" with scenarios {
+  with_server(() => {
+    acme = add_partner(signed_in("admin"), "acme")
+    numbers = List.filled_by(51, i => "N{100 + i}")
+    for number in numbers { _ = send_invoice(acme, Upload { number }) }
+
+    path = "/partners/acme/invoices"
+    first = acme.get(path)
+    rest = acme.get("{path}?from={first.text_at("next")}")
+    expect numbers_in(first) == numbers[..50]
+    expect numbers_in(rest) == ["N150"] and not rest.body.contains(`"next"`)
+    expect numbers_in(acme.get("{path}?limit=200")) == numbers
+    for limit in [0, 201] {
+      expect refused_field(acme.get("{path}?limit={limit}")) == "limit"
+    }
+  })
+}
+
 // The server refuses any path that has . or .. as a part, even if its slashes are escaped.
 test "a number that couldn't be looked up is refused" with scenarios {
   with_server(() => {

@@ -333,3 +333,20 @@ test "one call is enough, however late it comes" with scenarios {
     expect scenarios.count_files_containing("1,unreadable,x") == 1
   })
 }
+
+test "bad charges are refused before a missing agreement, and that before a long line"
+    with scenarios {
+  with_partner(undated_from_november, (_, acme) => {
+    long = Upload { month: "2026-11", extract: "447700900123,6000\n{"4".repeat(65_536)}\n" }
+    reply = send_invoice(acme, long)
+    expect refused_field(reply) == "extract"
+    expect reply.text_at("message") == "extract: line 2 is over 65536 bytes"
+
+    early = Upload { ..long, month: "2026-10" }
+    unagreed = send_invoice(acme, early)
+    expect unagreed.status() == 409 and unagreed.text_at("error") == "no_agreement"
+
+    credit_note = Upload { ..early, charges: `[{"destination":"UK","amount":-1.00}]` }
+    expect refused_field(send_invoice(acme, credit_note)) == "charges"
+  })
+}
