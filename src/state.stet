@@ -1,4 +1,6 @@
-// The stored data, and the rules that every change to it has to pass.
+// The stored data. It ends with the list of rules that every change to it has to pass.
+part state_rules
+
 import error
 import smtp
 import time { YearMonth }
@@ -48,10 +50,6 @@ pub data Invoice {
   review: Review,
   unmatched_lines: attachments.File,
   notified_at: Moment? = none,  // When the mail relay took this revision's notice.
-}
-
-fn Invoice.differs_only_in_notice(self, other: Invoice) -> Bool {
-  self == Invoice { ..other, notified_at: @notified_at }
 }
 
 pub data InvoiceIndexes {
@@ -161,130 +159,68 @@ pub fn is_by_key_of(tx: Tx, partner: Str) -> Bool {
   api_keys.list(tx.members, :team(partner)).any(key => tx.caller_id == "key:{key.id}")
 }
 
-// No saved agreement gives a charge or a call two prices.
-spec fn State.has_clear_prices(self) -> Bool {
-  every key: (Text, YearMonth) {
-    if @agreements.row(key) is some(agreement) { agreement.is_unambiguous() }
-  }
-}
-
-pub proof fn new_state_has_clear_prices() { claim State {}.has_clear_prices() }
-
-// No moment is in the spans of two of a partner's invoices, and so no dated call is in both.
-spec fn State.has_separate_spans(self) -> Bool {
-  every one: (Text, Text) {
-    every other: (Text, Text) {
-      one == other or one.0 != other.0 or not @overlaps_at(other, @invoices.row(one)?.review.span)
-    }
-  }
-}
-
-pub proof fn new_state_has_separate_spans() { claim State {}.has_separate_spans() }
-
 pub State is saved_state.Stored {
   keeps_members = true
   keeps_files = true
   keeps_jobs = true
 
+  // Each rule is checked at every change. A `proved require` shows that no route or job can break
+  // one, and only works in this function.
   fn rules(before: State, after: State, edit tx: Tx) {
     // A new table won't compile until it's listed here.
-    State { partners, agreements, invoices } = after
-    is_finance = tx.role >= finance_role
+    State { partners: _, agreements: _, invoices: _ } = after
 
-    partners_by_finance = partners.all_changes(before.partners, (_, _, _) => is_finance)
-    kept_partners_by_finance = tx.keeps_rule("only finance changes a partner", partners_by_finance)
-    proved require kept_partners_by_finance
+    partners =
+      tx.keeps_rule("only finance changes a partner", may_change_partners(before, after, tx.role))
+    proved require partners
 
-    // A notice that's waiting to be sent needs its partner's address.
-    are_partners_kept = partners.all_changes(before.partners, (_, _, later) => later is not none)
-    kept_partners = tx.keeps_rule("a partner is never removed", are_partners_kept)
-    proved require kept_partners
+    no_removal = tx.keeps_rule("a partner is never removed", all_partners_stay(before, after))
+    proved require no_removal
 
-    prices_by_finance = agreements.all_changes(before.agreements, (_, _, _) => is_finance)
-    kept_prices_by_finance = tx.keeps_rule("only finance changes an agreement", prices_by_finance)
-    proved require kept_prices_by_finance
+    prices =
+      tx.keeps_rule("only finance changes an agreement", may_change_prices(before, after, tx.role))
+    proved require prices
 
-    // This is proved but not guarded, since checking a large agreement again would hold up every
-    // other writer.
-    if not tx.skips_proof {
-      proved require if before.has_clear_prices() { after.has_clear_prices() }
-    }
+    revisions =
+      tx.keeps_rule("a review only gives way to its next revision", revisions_go_up(before, after))
+    proved require revisions
 
-    are_reviews_kept = invoices.all_changes(before.invoices, (_, earlier, later) => {
-      match (earlier, later) {
-        (none, some(first)) => first.revision == 1
-        (some(was), some(now)) =>
-          now.revision == was.revision + 1 or now.differs_only_in_notice(was)
-        (_, none) => false
-      }
-    })
+    months = tx.keeps_rule("an invoice's month has begun", months_have_begun(before, after, tx.now))
+    proved require months
 
-    kept_reviews = tx.keeps_rule("a review only gives way to its next revision", are_reviews_kept)
-    proved require kept_reviews
+    spans = tx.keeps_rule("a partner's invoices don't overlap", new_spans_are_free(before, after))
+    proved require spans
 
-    // Finance doesn't look at a later month's sheet. An invoice that's already there can still be
-    // marked as notified.
-    in_begun_month = invoices.all_changes(before.invoices, (_, earlier, later) => {
-      saved = later else return true
-      has_begun(saved.month, tx.now) or (earlier is some(was) and saved.differs_only_in_notice(was))
-    })
-
-    kept_in_begun_month = tx.keeps_rule("an invoice's month has begun", in_begun_month)
-    proved require kept_in_begun_month
-
-    are_spans_free = invoices.all_changes(before.invoices, ((partner, number), earlier, later) => {
-      span = later?.review.span
-      span == earlier?.review.span or after.overlapping_invoice(partner, number, span) is none
-    })
-
-    kept_spans_free = tx.keeps_rule("a partner's invoices don't overlap", are_spans_free)
-    proved require kept_spans_free
-    if not tx.skips_proof {
-      proved require if before.has_separate_spans() { after.has_separate_spans() }
-    }
-
-    // These keep one partner from filling the server's memory, or a month's sheet.
-    within_total = invoices.all_changes(before.invoices, ((partner, _), _, _) => {
-      invoices.count_under(partner) <= 2_000
-    })
-
+    // An honest upload can break these, and is told of the first that it does.
     tx.guard_rule(
       "a partner has at most 2,000 invoices",
-      within_total,
+      is_within_max_invoices(before, after),
       message: "You have too many invoices.",
     )
-
-    // A finding takes up to about 200 bytes. A partner who was past this limit before there was one
-    // can still correct its invoices, and be marked as notified.
-    within_findings = invoices.all_changes(before.invoices, ((partner, _), _, _) => {
-      invoices.sum_by(it => it.findings, partner)
-        <= max(1_000_000, before.invoices.sum_by(it => it.findings, partner))
-    })
-
     tx.guard_rule(
       "a partner's reviews list at most 1,000,000 destinations",
-      within_findings,
+      is_within_max_findings(before, after),
       message: "Your invoices have too many destinations in all.",
     )
-
-    within_month = invoices.all_changes(before.invoices, ((partner, _), _, later) => {
-      month = later?.month else return true
-      invoices.count_by(it => it.month_and_partner, (month, partner)) <= 100
-    })
-
     tx.guard_rule(
       "a partner has at most 100 invoices a month",
-      within_month,
+      is_within_max_in_month(before, after),
       message: "You have too many invoices for that month.",
     )
 
-    // The job that sends a notice has no caller, and may only note when it went.
-    by_own_key = invoices.all_changes(before.invoices, ((partner, _), earlier, later) => {
-      if tx.caller_id != "" { return is_by_key_of(tx, partner) }
-      earlier is some(was) and later is some(now) and now.differs_only_in_notice(was)
-    })
+    // Keep this rule last. Only the first broken rule is reported, and each invoice that
+    // state.tests saves breaks this one, since a fake Tx can't hold a key.
+    own_key = tx.keeps_rule(
+      "only a partner's own key changes its invoices",
+      may_change_invoices(before, after, tx),
+    )
+    proved require own_key
 
-    kept_by_own_key = tx.keeps_rule("only a partner's own key changes its invoices", by_own_key)
-    proved require kept_by_own_key
+    // These two are only proved, since checking a large agreement again, or every pair of spans,
+    // would hold up every other writer. The `if` leaves out the tests that break a rule on purpose.
+    if not tx.skips_proof {
+      proved require if before.has_clear_prices() { after.has_clear_prices() }
+      proved require if before.has_separate_spans() { after.has_separate_spans() }
+    }
   }
 }
