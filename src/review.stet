@@ -1,8 +1,10 @@
 // Compares what an invoice charges with what its calls should cost.
+part review_credits
+
 import json { Json }
 import server/store
 import ./rating { CallCount, ReasonCounts, Tally }
-import ./terms { DestinationName, Percent, max_destinations }
+import ./terms { DestinationName, Percent }
 import ./timeline { Span }
 import ./variance { Amount, Money, SignedAmount, Usage }
 
@@ -10,8 +12,10 @@ import ./variance { Amount, Money, SignedAmount, Usage }
 // destination, they're added up.
 pub data Charge { destination: DestinationName, amount: SignedAmount }
 
+const max_charges = 5_000
+
 pub type Charges = List<Charge>
-  where it.size <= max_destinations
+  where it.size <= max_charges
       and Amount.of(it.sum(charge => max(charge.amount, 0))) is not none
       and it.sum(charge => charge.amount) >= 0,
     "may be at most 5,000 charges, which add up to at most 10,000,000,000 without the credits, and to at least 0 with them"
@@ -50,50 +54,11 @@ pub type Review {
 
 pub Review is store.Row
 
-// The findings that the month's sheet and the mail both list.
-pub fn Review.disputes(self) -> List<Finding> {
-  claim every finding in result { finding.disputed > 0 and @findings.has(finding) }
-  claim every finding in @findings { finding.disputed == 0 or result.has(finding) }
-  claim result.sum(finding => finding.disputed) == @disputed
-
-  @findings.filter(finding => finding.disputed > 0)
-}
-
-spec fn charged_for(destination: Str, charges: [Charge]) -> Money {
-  charges.filter(charge => charge.destination == destination).sum(charge => charge.amount)
-}
-
-// Whether the finding has its own destination's calls, seconds and price, or none of them if that
-// isn't in the agreement.
-spec fn Finding.has_own_usage(self, tally: Tally) -> Bool {
-  if @is_agreed {
-    any traffic in tally.traffic {
-      traffic.name == @destination
-        and traffic.calls == @calls
-        and traffic.seconds == @usage.seconds
-        and traffic.price_per_minute == @usage.price_per_minute
-    }
-  } else {
-    @calls == 0
-      and @usage.seconds == 0
-      and @usage.price_per_minute == 0
-      and every traffic in tally.traffic { traffic.name != @destination }
-  }
-}
-
-spec fn are_distinct(findings: [Finding]) -> Bool {
-  every later in 0..findings.size {
-    every earlier in 0..later { findings[earlier].destination != findings[later].destination }
-  }
-}
-
-spec fn includes(findings: [Finding], destination: Str) -> Bool {
-  any finding in findings { finding.destination == destination }
-}
-
 // Credits for some destinations have left the invoice's total below the disputes of the others.
 pub data OverCredited { invoiced: Money, disputed: Money }
 
+// Returns the review of an invoice that has these charges, and whose extract gave this tally. The
+// terms in its last claim are defined at the end of this file.
 pub fn Review.new(charges: Charges, tally: Tally) -> Review {
   // It only fails if the disputes come to more than the charges, and that takes a credit.
   claim fails
@@ -102,57 +67,10 @@ pub fn Review.new(charges: Charges, tally: Tally) -> Review {
   claim if every charge in charges { charge.amount >= 0 } { succeeds }
 
   claim if succeeds {
-    result.threshold_percent == tally.agreement.threshold_percent
-      and every finding in result.findings {
-        variance.is_the_excess(
-          finding.disputed, finding.invoiced, finding.usage, result.threshold_percent,
-        )
-      }
-  }
-
-  // Each destination that was called, or whose charges don't add up to zero, appears once, with its
-  // own calls and charges.
-  claim if succeeds { are_distinct(result.findings) }
-  claim if succeeds {
-    every finding in result.findings { finding.calls > 0 or finding.invoiced != 0 }
-  }
-
-  claim if succeeds {
-    every traffic in tally.traffic {
-      traffic.calls == 0 or includes(result.findings, traffic.name)
-    }
-  }
-
-  claim if succeeds {
-    every charge in charges {
-      charged_for(charge.destination, charges) == 0 or includes(result.findings, charge.destination)
-    }
-  }
-
-  claim if succeeds {
-    every finding in result.findings { finding.has_own_usage(tally) }
-  }
-
-  claim if succeeds {
-    every finding in result.findings {
-      finding.invoiced == charged_for(finding.destination, charges)
-    }
-  }
-
-  claim if succeeds {
-    result.invoiced == result.findings.sum(finding => finding.invoiced)
-      and result.invoiced == charges.sum(charge => charge.amount)
-      and result.matched == result.findings.sum(finding => finding.calls)
-      and result.lines == tally.lines
-      and result.unmatched == tally.unmatched
-  }
-
-  claim if succeeds {
-    if tally.agreement.dated_calls {
-      result.span == tally.timeline.span and result.unmatched_by_reason == tally.unmatched_by_reason
-    } else {
-      result.span is none and result.unmatched_by_reason is none
-    }
+    has_each_destination_once(result.findings, charges, tally)
+      and result.has_totals_of(charges, tally)
+      and result.follows_agreement(tally)
+      and every finding in result.findings { finding.is_right(charges, tally) }
   }
 
   threshold_percent = tally.threshold_percent
@@ -172,6 +90,15 @@ pub fn Review.new(charges: Charges, tally: Tally) -> Review {
     unmatched_by_reason: if tally.is_dated { tally.unmatched_by_reason } else { none },
     findings,
   }
+}
+
+// The findings that the month's sheet and the mail both list.
+pub fn Review.disputes(self) -> List<Finding> {
+  claim every finding in result { finding.disputed > 0 and @findings.has(finding) }
+  claim every finding in @findings { finding.disputed == 0 or result.has(finding) }
+  claim result.sum(finding => finding.disputed) == @disputed
+
+  @findings.filter(finding => finding.disputed > 0)
 }
 
 // Works out each dispute, and leaves out the destinations that had no calls and come to zero.
@@ -267,82 +194,75 @@ spec fn are_positions(positions: Map<Text, Size>, findings: [Finding]) -> Bool {
   has_all and has_no_others
 }
 
-// Whether `earlier` disputes at least as much for the finding's destination.
-spec fn Finding.is_no_worse_than(self, earlier: [Finding]) -> Bool {
-  @disputed == 0 or any other in earlier {
-    other.destination == @destination and @disputed <= other.disputed
-  }
+// Whether the finding has its own destination's calls and charges, and disputes just their excess.
+spec fn Finding.is_right(self, charges: [Charge], tally: Tally) -> Bool {
+  @has_own_usage(tally)
+    and @invoiced == charged_for(@destination, charges)
+    and variance.is_the_excess(@disputed, @invoiced, @usage, tally.agreement.threshold_percent)
 }
 
-// Adding a credit, anywhere among the charges, makes no destination's dispute larger, nor the
-// total.
-pub proof fn credit_raises_no_dispute(charges: Charges, credited: Charges, at: Size, tally: Tally) {
-  require at < credited.size and credited[at].amount < 0 and credited.without(at) == charges
-  require tally.agreement.is_unambiguous()
-  require Review.new(charges, tally) succeeds and Review.new(credited, tally) succeeds
-
-  claim every finding in Review.new(credited, tally).findings {
-    finding.is_no_worse_than(Review.new(charges, tally).findings)
+// Whether each destination that was called, or whose charges don't add up to zero, appears once,
+// and no other does.
+spec fn has_each_destination_once(findings: [Finding], charges: [Charge], tally: Tally) -> Bool {
+  has_called = every traffic in tally.traffic {
+    traffic.calls == 0 or includes(findings, traffic.name)
   }
 
-  claim Review.new(credited, tally).disputed <= Review.new(charges, tally).disputed
-
-  before = Review.new(charges, tally)
-  after = Review.new(credited, tally)
-  prove every finding in after.findings { finding.is_no_worse_than(before.findings) } by {
-    lower_charge_is_no_worse(finding, charges, tally, before.findings)
+  has_charged = every charge in charges {
+    charged_for(charge.destination, charges) == 0 or includes(findings, charge.destination)
   }
 
-  total_is_no_worse(after.findings, before.findings)
+  has_no_others = every finding in findings { finding.calls > 0 or finding.invoiced != 0 }
+  are_distinct(findings) and has_called and has_charged and has_no_others
 }
 
-proof fn lower_charge_is_no_worse(
-  later: Finding,
-  charges: [Charge],
-  tally: Tally,
-  earlier: [Finding],
-) {
-  require tally.agreement.is_unambiguous()
-  require later.has_own_usage(tally) and later.invoiced <= charged_for(later.destination, charges)
-  require variance.is_the_excess(
-    later.disputed, later.invoiced, later.usage, tally.threshold_percent,
-  )
-  require every charge in charges {
-    charged_for(charge.destination, charges) == 0 or includes(earlier, charge.destination)
-  }
-
-  require every finding in earlier {
-    finding.has_own_usage(tally)
-      and finding.invoiced == charged_for(finding.destination, charges)
-      and variance.is_the_excess(
-        finding.disputed, finding.invoiced, finding.usage, tally.threshold_percent,
-      )
-  }
-
-  claim later.is_no_worse_than(earlier)
-
-  if later.disputed > 0 {
-    prove later.invoiced > 0
-    prove any charge in charges { charge.destination == later.destination }
-    prove includes(earlier, later.destination)
-    if earlier.find_where(other => other.destination == later.destination) is some(at) {
-      prove earlier[at].usage == later.usage
-      prove later.disputed <= earlier[at].disputed
-    }
-  }
+spec fn Review.has_totals_of(self, charges: [Charge], tally: Tally) -> Bool {
+  @invoiced == @findings.sum(finding => finding.invoiced)
+    and @invoiced == charges.sum(charge => charge.amount)
+    and @matched == @findings.sum(finding => finding.calls)
+    and @lines == tally.lines
+    and @unmatched == tally.unmatched
 }
 
-proof fn total_is_no_worse(later: [Finding], earlier: [Finding]) {
-  require are_distinct(later) and every finding in later { finding.is_no_worse_than(earlier) }
-  claim later.sum(finding => finding.disputed) <= earlier.sum(finding => finding.disputed)
-
-  last = later.last() else return
-  rest = later[..later.size - 1]
-  if earlier.find_where(
-    other => other.destination == last.destination and last.disputed <= other.disputed
-  ) is some(at) {
-    total_is_no_worse(rest, earlier.without(at))
+// Whether it has the agreement's threshold, and has the tally's span and reasons just when the
+// agreement dates its calls.
+spec fn Review.follows_agreement(self, tally: Tally) -> Bool {
+  if @threshold_percent != tally.agreement.threshold_percent { return false }
+  if tally.agreement.dated_calls {
+    @span == tally.timeline.span and @unmatched_by_reason == tally.unmatched_by_reason
   } else {
-    total_is_no_worse(rest, earlier)
+    @span is none and @unmatched_by_reason is none
   }
+}
+
+spec fn charged_for(destination: Str, charges: [Charge]) -> Money {
+  charges.filter(charge => charge.destination == destination).sum(charge => charge.amount)
+}
+
+// Whether the finding has its own destination's calls, seconds and price, or none of them if that
+// isn't in the agreement.
+spec fn Finding.has_own_usage(self, tally: Tally) -> Bool {
+  if @is_agreed {
+    any traffic in tally.traffic {
+      traffic.name == @destination
+        and traffic.calls == @calls
+        and traffic.seconds == @usage.seconds
+        and traffic.price_per_minute == @usage.price_per_minute
+    }
+  } else {
+    @calls == 0
+      and @usage.seconds == 0
+      and @usage.price_per_minute == 0
+      and every traffic in tally.traffic { traffic.name != @destination }
+  }
+}
+
+spec fn are_distinct(findings: [Finding]) -> Bool {
+  every later in 0..findings.size {
+    every earlier in 0..later { findings[earlier].destination != findings[later].destination }
+  }
+}
+
+spec fn includes(findings: [Finding], destination: Str) -> Bool {
+  any finding in findings { finding.destination == destination }
 }
