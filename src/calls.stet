@@ -23,17 +23,14 @@ pub type Unmatched =
   | no_destination
   | duplicate
 
-pub fn read_call(line: [u8], is_dated: Bool = false) -> Call fails Unmatched {
+pub fn read_call(line: [u8], is_dated: Bool) -> Call fails Unmatched {
   claim if succeeds { (result.start is not none) == is_dated }
 
-  if not is_dated { return read_cells(line, is_dated, wanted: 2) }
-
-  // A third cell that isn't CSV is a bad start, and doesn't make the first two unreadable.
-  read_cells(line, is_dated, wanted: 3) catch :unreadable { read_cells(line, is_dated, wanted: 2) }
-}
-
-fn read_cells(line: [u8], is_dated: Bool, wanted: Size) -> Call fails Unmatched {
-  text = without_ignored_cells(line.trim_end(), wanted).utf8_lossy()
+  // The later cells may be in any encoding, and needn't be CSV. But what follows a CR may be
+  // another call, so the reader gets all of a line that has one, and refuses it unless it's quoted.
+  record = line.trim_end()
+  (first_two, later) = cut_after_two_cells(record)
+  text = (if record.has('\r') { record } else { first_two }).utf8_lossy()
   var cells = csv.reader(text, ',')
   has_row = cells.next() catch _ { fail Unmatched.unreadable }
   if not has_row or cells.row.size < 2 { fail Unmatched.unreadable }
@@ -44,26 +41,25 @@ fn read_cells(line: [u8], is_dated: Bool, wanted: Size) -> Call fails Unmatched 
   seconds = read_seconds(cells.row[1].trim()) else fail Unmatched.bad_seconds
   if not is_dated { return Call { number, seconds } }
 
-  cell = cells.row.get(2) else fail Unmatched.bad_time
-  start = read_start(cell.trim()) else fail Unmatched.bad_time
+  // A start has no comma or quote inside it, so it needs no CSV reader.
+  start = read_start(without_quotes(later.cut(',').0).trim()) else fail Unmatched.bad_time
   Call { number, seconds, start }
 }
 
-// The ignored cells may be in any encoding, and needn't be CSV. But what follows a CR may be
-// another call, so a line that has one is kept whole, and the reader refuses it unless the CR is in
-// quotes.
-fn without_ignored_cells(line: [u8], wanted: Size) -> [u8] {
-  if line.has('\r') { return line }
+// Returns what's before and after the second comma that isn't in quotes.
+fn cut_after_two_cells(line: [u8]) -> ([u8], [u8]) {
   var is_quoted = false, ended = 0
   for at, byte in line {
     if byte == '"' { is_quoted = not is_quoted }
     if byte != ',' or is_quoted { continue }
     ended += 1
-    if ended == wanted { return line[..at] }
+    if ended == 2 { return (line[..at], line[at + 1..]) }
   }
 
-  line
+  (line, "")
 }
+
+fn without_quotes(cell: [u8]) -> [u8] { cell.strip_prefix(`"`)?.strip_suffix(`"`) else cell }
 
 // The call that `read_call` finds, for claims. Their lists can be longer than any that code holds.
 pub spec fn call_on(line: [u8], is_dated: Bool) -> Call? {
