@@ -138,7 +138,7 @@ fn check_has_call(tally: Tally) {
   }
 
   if tally.lines == 0 or tally.has_call { return }
-  form: error.Sentence = if tally.is_dated {
+  form: error.Sentence = if tally.dated_calls {
     "the number called, the whole seconds and the start in UTC, with commas between them, as in 442071234567,60,2026-12-31T23:59:59Z"
   } else {
     "the number called, a comma and the whole seconds, as in 442071234567,60"

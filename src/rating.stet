@@ -20,9 +20,12 @@ pub data Traffic {
 // `traffic` has an item for each of the agreement's destinations, and `by_prefix` has their
 // positions.
 pub type Tally {
+  // An agreement can take megabytes, so it isn't copied here, and only claims can read this one.
+  // The code reads the two terms below it, which are proved to be the agreement's.
   pub readonly agreement: ProofOnly<Agreement>,
   pub readonly threshold_percent: Percent,
-  pub readonly is_dated: Bool,
+  pub readonly dated_calls: Bool,
+
   pub readonly window: Window,
   pub readonly timeline: Timeline = Timeline.new(),  // It stays empty unless the calls are dated.
   pub readonly traffic: List<Traffic>,
@@ -35,14 +38,15 @@ pub type Tally {
   claim @traffic.sum(each => each.calls) + @unmatched == @lines
   claim @unmatched_by_reason.values().sum() == @unmatched
   claim every _, count in @unmatched_by_reason { count > 0 }
-  claim @threshold_percent == @agreement.threshold_percent and @is_dated == @agreement.dated_calls
+  claim @threshold_percent == @agreement.threshold_percent
+    and @dated_calls == @agreement.dated_calls
   claim @traffic.size == @agreement.destinations.size
     and every at, destination in @agreement.destinations {
       @traffic[at].name == destination.name
         and @traffic[at].price_per_minute == destination.price_per_minute
     }
   claim is_index_of(@by_prefix, @agreement.destinations)
-  claim @is_dated or @timeline.span is none
+  claim @dated_calls or @timeline.span is none
 
   // No dated call counts outside its own month, or before it could have been made.
   claim every call in @timeline.calls { call.start is some(start) and @window.has(start) }
@@ -55,7 +59,7 @@ pub spec fn Tally.counts(self, lines: [[u8]]) -> Bool {
   @lines == lines.size
     and @has_call == has_any_call(lines, @agreement)
     and @unmatched == lines.size - matched.size
-    and (not @is_dated or @timeline.calls == matched)
+    and (not @dated_calls or @timeline.calls == matched)
     and every at, traffic in @traffic {
       traffic.calls == matched.count(call => counts_toward(call, @agreement, at))
         and traffic.seconds == matched.sum(call => seconds_toward(call, @agreement, at))
@@ -85,7 +89,7 @@ pub fn Tally.new(agreement: Agreement, window: Window) -> Tally {
   Tally {
     agreement: proof_only(agreement),
     threshold_percent: agreement.threshold_percent,
-    is_dated: agreement.dated_calls,
+    dated_calls: agreement.dated_calls,
     window,
     traffic,
     by_prefix: index(agreement.destinations),
@@ -160,7 +164,7 @@ pub spec fn has_any_call(lines: [[u8]], agreement: Agreement) -> Bool {
 // Counts the line toward its destination, or else as unmatched, and then returns why.
 pub fn Tally.add_line(edit self, line: [u8]) -> Unmatched? fails Disorder {
   require @lines < max_calls
-  claim succeeds or @is_dated
+  claim succeeds or @dated_calls
   claim if succeeds { @lines == old @lines + 1 }
   claim @traffic.size == (old @traffic).size
     and every at in 0..@traffic.size { @traffic[at].calls >= (old @traffic)[at].calls }
@@ -176,13 +180,13 @@ pub fn Tally.add_line(edit self, line: [u8]) -> Unmatched? fails Disorder {
     }
   }
 
-  claim if succeeds and @is_dated {
+  claim if succeeds and @dated_calls {
     earlier = old @timeline.calls
     @timeline.calls
       == if (old self).next_match(line) is some(call) { earlier + [call] } else { earlier }
   }
 
-  claim @has_call == (old @has_call or calls.call_on(line, @is_dated) is not none)
+  claim @has_call == (old @has_call or calls.call_on(line, @dated_calls) is not none)
   claim if succeeds {
     (result is none) == ((old self).next_match(line) is not none)
   }
@@ -201,16 +205,14 @@ pub fn Tally.add_line(edit self, line: [u8]) -> Unmatched? fails Disorder {
     }
   }
 
-  call = calls.read_call(line, @is_dated) catch reason { return @add_unmatched(reason) }
+  call = calls.read_call(line, @dated_calls) catch reason { return @add_unmatched(reason) }
   @has_call = true
   if call.start is some(start) and @window.fault(start) is some(reason) {
     return @add_unmatched(reason)
   }
 
   at = @destination_of(call.number) else return @add_unmatched(:no_destination)
-  if call.start is some(start) and not @timeline.add(call, start) {
-    return @add_unmatched(:duplicate)
-  }
+  if @dated_calls and not @timeline.add(call) { return @add_unmatched(:duplicate) }
 
   @add_call(at, call.seconds)
   none

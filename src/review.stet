@@ -87,7 +87,7 @@ pub fn Review.new(charges: Charges, tally: Tally) -> Review {
     matched: findings.sum(finding => finding.calls),
     unmatched: tally.unmatched,
     span: tally.timeline.span,
-    unmatched_by_reason: if tally.is_dated { tally.unmatched_by_reason } else { none },
+    unmatched_by_reason: if tally.dated_calls { tally.unmatched_by_reason } else { none },
     findings,
   }
 }

@@ -61,17 +61,18 @@ pub fn Timeline.new() -> Timeline { Timeline {} }
 pub type Disorder = out_of_order | crowded_second
 
 // Returns false for a call that's already there.
-pub fn Timeline.add(edit self, call: Call, start: Moment) -> Bool fails Disorder {
-  proved require call.start == start
+pub fn Timeline.add(edit self, call: Call) -> Bool fails Disorder {
+  proved require call.start is not none
   claim if succeeds { result == not (old @calls).has(call) }
   claim @calls == if succeeds and result { old @calls + [call] } else { old @calls }
 
   // It only refuses a call that's out of order, or that would be its second's 10,001st.
   claim fails
-    == ((old @span is some(span) and start < span.last)
+    == ((old @span is some(span) and call.start is some(start) and start < span.last)
       or (not (old @calls).has(call)
-        and (old @calls).count(other => other.start == start) >= 10_000))
+        and (old @calls).count(other => other.start == call.start) >= 10_000))
 
+  start = call.start else panic("only a dated call is added")
   if @span is some(span) {
     if start < span.last { fail Disorder.out_of_order }
     if start > span.last { @in_last_second.clear() }

@@ -25,11 +25,11 @@ test "a timeline agrees with a list of every call" (drawn: List<(Few, Few, Few)>
     start = latest + Duration.from_seconds(step - 1)
     call = Call { number: "44{digit}", seconds, start }
     if start < latest and not kept.is_empty() {
-      expect timeline.add(call, start) fails :out_of_order
+      expect timeline.add(call) fails :out_of_order
       continue
     }
 
-    expect timeline.add(call, start) == not kept.has(call)
+    expect timeline.add(call) == not kept.has(call)
     kept.push_unique(call)
     latest = start
   }
@@ -39,8 +39,7 @@ test "a timeline agrees with a list of every call" (drawn: List<(Few, Few, Few)>
 }
 
 fn Timeline.add_at(edit self, number: Int, second: Int) -> Bool {
-  start = Moment.from_seconds(second)
-  @add(Call { number: "{number}", seconds: 60, start }, start)
+  @add(Call { number: "{number}", seconds: 60, start: Moment.from_seconds(second) })
 }
 
 test "each second has room for 10,000 calls, and for any duplicates of them" {
