@@ -4,6 +4,7 @@ import csv
 import error
 import ./calls { Unmatched }
 import ./rating { Tally }
+import ./refusals { invalid }
 import ./terms { Agreement }
 import ./timeline { Disorder, Window, max_calls_per_second }
 import ./variance { max_calls }
@@ -123,8 +124,7 @@ fn next_chunk(source: fn() -> List<u8>? fails error.Error) -> List<u8>? { source
 
 fn check_size(line_bytes: Int, tally: Tally) {
   if line_bytes <= max_line_bytes { return }
-  too_long = error.bad_request("line {tally.lines + 1} is over {max_line_bytes} bytes")
-  fail error.with_field(too_long, "extract")
+  fail invalid("extract", "line {tally.lines + 1} is over {max_line_bytes} bytes")
 }
 
 fn check_has_call(tally: Tally) {
@@ -144,10 +144,10 @@ fn check_has_call(tally: Tally) {
     "the number called, a comma and the whole seconds, as in 442071234567,60"
   }
 
-  no_call = error.bad_request(
-    "no line could be read as a call. Each should be {form}, in UTF-8 and ending in LF or CR LF"
+  fail invalid(
+    "extract",
+    "no line could be read as a call. Each should be {form}, in UTF-8 and ending in LF or CR LF",
   )
-  fail error.with_field(no_call, "extract")
 }
 
 fn rate_line(
@@ -203,7 +203,7 @@ fn refusal_for(disorder: Disorder, line_number: Int) -> error.Error {
       "line {line_number} makes over {max_calls_per_second} matched calls that start in one second"
   }
 
-  error.with_field(error.bad_request(reason), "extract")
+  invalid("extract", reason)
 }
 
 fn flush(edit sheet: csv.Writer, add: fn([u8]) fails error.Error) { add(sheet.take_text()) }

@@ -1,7 +1,6 @@
 // A desk that takes partners' invoices, prices their calls, and disputes what's over the agreed
 // tolerance. NOTES.md lists the rules that must always hold, and README.md what checks each one.
 import cores
-import error
 import settings
 import system
 import server/attachments
@@ -17,6 +16,7 @@ import ./invoices
 import ./keys
 import ./notices { Mailer }
 import ./partners
+import ./refusals
 import ./state { database, finance_role }
 import ./uploads
 
@@ -46,10 +46,6 @@ fn sign_in(request: http.SignInRequest) -> auth.SignIn<Text> {
   members.identify_caller(request, database.members())
 }
 
-fn errors(request: http.Request, failure: error.Error) -> http.Response {
-  uploads.overlap_response(failure) else http.coded_errors(request, failure)
-}
-
 fn main() {
   system.private_file_modes()
   host = settings.host("HOST") else "127.0.0.1"
@@ -73,7 +69,7 @@ fn main() {
         port,
         http_config,
         sign_in,
-        errors,
+        refusals.respond,
         router => add_routes(edit router, mailer),
         store: database.upkeep(),
       )

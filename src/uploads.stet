@@ -15,6 +15,7 @@ import ./access { Allowed }
 import ./extract
 import ./invoices
 import ./notices { Notice }
+import ./refusals { invalid }
 import ./review { Charges, Review }
 import ./state { database, Invoice, InvoiceNumber, State, has_begun, is_by_key_of }
 import ./terms { Agreement }
@@ -162,29 +163,12 @@ fn record(
   }
 
   if state.overlapping_invoice(partner, bill.number, reviewed.span) is some(other) {
-    fail overlap_with(other)
+    fail refusals.overlap(other)
   }
 
   invoice = state.save_invoice(partner, bill.number, bill.month, reviewed, file, tx.now)
   notices.queue(edit tx, Notice { partner, number: bill.number, revision: invoice.revision })
   invoice
-}
-
-// An error's reason is logged, so it can't have an invoice's number, which a partner wrote.
-fn overlap_with(number: Str) -> error.Error {
-  overlap = error.conflict("its calls overlap another invoice's", code: "overlapping_calls")
-  error.with_sentence(overlap, `the span of its calls overlaps that of invoice {number}`, [
-    ("number", number),
-  ])
-}
-
-// Names the other invoice, which `http.coded_errors` would leave out.
-pub fn overlap_response(failure: error.Error) -> Response? {
-  if failure.client_code() != "overlapping_calls" { return none }
-  (sentence, [(_, number)]) = failure.sentence() else panic("it names one invoice")
-  message = sentence.replace(`{number}`, number)
-  body = json.object().put("error", failure.client_code()).put("message", message)
-  http.json(failure.status, body.finish())
 }
 
 // The form's text fields. They come before the extract, whose prices depend on the month.
@@ -213,8 +197,4 @@ fn require_begun(month: YearMonth, now: Moment) {
 
 fn field(edit form: multipart.Reader, name: Str) -> Text {
   form.field_so_far(name) else fail invalid(name, "must be sent before the extract")
-}
-
-fn invalid(name: Str, reason: error.Sentence) -> error.Error {
-  error.with_field(error.bad_request(reason), name)
 }
