@@ -7,6 +7,7 @@ import server/http { Staff }
 import server/sheets
 import server/verbs { Verbs }
 import ./review { Finding, Review }
+import ./spreadsheet { Column, flush }
 import ./state { database, State }
 
 // A download keeps the reviews that are replaced while it runs, so it can't go on for ever.
@@ -19,7 +20,7 @@ pub fn add_routes(edit router: http.Router<Text>) {
   router.with(long_downloads, group => group.stream("GET /disputes/:month", download))
 }
 
-const columns: List<(Str, csv.ColumnFormat)> = [
+const columns: List<Column> = [
   ("partner", :words),
   ("invoice", :words),
   ("destination", :words),
@@ -78,11 +79,9 @@ fn write_sheet(state: State, month: YearMonth, add: fn([u8]) fails error.Error) 
 
   claim never uses csv.Writer.take_text except [flush]
 
-  claim never uses csv.Writer.write_row except [new_sheet, add_review]
+  claim never uses csv.Writer.write_row except [spreadsheet.begin, add_review]
 
-  var sheet = new_sheet()
-  add("\u{feff}")  // Without this mark, Excel doesn't read the sheet as UTF-8.
-  flush(edit sheet, add)
+  var sheet = spreadsheet.begin(columns, add)
   for row in state.invoices.all_with_key(it => it.disputed_month, month) {
     invariant every key: (Text, Text) {
       if is_disputed_in(state, month, key) {
@@ -103,14 +102,6 @@ spec fn is_disputed_in(state: State, month: YearMonth, key: (Text, Text)) -> Boo
   state.invoices.row(key) is some(saved)
     and saved.month == month
     and not saved.review.disputes().is_empty()
-}
-
-fn flush(edit sheet: csv.Writer, add: fn([u8]) fails error.Error) { add(sheet.take_text()) }
-
-fn new_sheet() -> csv.Writer {
-  var sheet = csv.Writer.for_people(',', columns.map(column => column.1))
-  sheet.write_row(columns.map(column => column.0))
-  sheet
 }
 
 fn add_review(edit sheet: csv.Writer, key: (Text, Text), review: Review) {

@@ -5,11 +5,14 @@ import error
 import ./calls { Unmatched }
 import ./rating { Tally }
 import ./refusals { invalid }
+import ./spreadsheet { Column, flush }
 import ./terms { Agreement }
 import ./timeline { Disorder, Window, max_calls_per_second }
 import ./variance { max_calls }
 
 pub const max_line_bytes = 1 << 16  // This includes the line's ending.
+
+const columns: List<Column> = [("line", :general), ("reason", :words), ("record", :words)]
 const rows_per_write = 100
 
 // The lines that have ended, each without its LF or CR LF.
@@ -58,9 +61,7 @@ pub fn rate(
   claim if succeeds { flush never failed }
 
   var tally = Tally.new(agreement, window)
-  var sheet = csv.Writer.for_people(',', [:general, :words, :words])
-  add("\u{feff}")  // Without this mark, Excel doesn't read the sheet as UTF-8.
-  sheet.write_row(["line", "reason", "record"])
+  var sheet = spreadsheet.begin(columns, add)
 
   var line = List<u8>()  // The part of a line that has arrived.
   spec var ended: [[u8]] = []
@@ -205,8 +206,6 @@ fn refusal_for(disorder: Disorder, line_number: Int) -> error.Error {
 
   invalid("extract", reason)
 }
-
-fn flush(edit sheet: csv.Writer, add: fn([u8]) fails error.Error) { add(sheet.take_text()) }
 
 // More bytes continue the last part, and leave the others as they were.
 proof fn parts_continue(bytes: [u8], more: [u8], ended: [[u8]], last: [u8]) {
