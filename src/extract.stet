@@ -1,8 +1,8 @@
-// Reads an extract as it arrives, so that memory doesn't grow with its size. It finds the lines
-// itself, since streams.LineReader's claims don't say which lines it returns.
+// Rates an extract as it arrives, so that memory doesn't grow with its size.
 import csv
 import error
 import ./calls { Unmatched }
+import ./line_reader { LineReader, lines_of }
 import ./rating { Tally }
 import ./refusals { invalid }
 import ./spreadsheet { Column, flush }
@@ -10,22 +10,8 @@ import ./terms { Agreement }
 import ./timeline { Disorder, Window, max_calls_per_second }
 import ./variance { max_calls }
 
-pub const max_line_bytes = 1 << 16  // This includes the line's ending.
-
 const columns: List<Column> = [("line", :general), ("reason", :words), ("record", :words)]
 const rows_per_write = 100
-
-// The lines that have ended, each without its LF or CR LF.
-spec fn ended_lines(parts: [[u8]]) -> [[u8]] {
-  parts.map(part => if part.ends_with("\r") { part[..part.size - 1] } else { part })
-}
-
-// An extract's lines. The last one needn't have an ending.
-pub spec fn lines_of(extract: [u8]) -> [[u8]] {
-  parts = extract.parts('\n')
-  last = parts[parts.size - 1]
-  ended_lines(parts[..parts.size - 1]) + if last.size == 0 { [] } else { [last] }
-}
 
 // All that the source has returned so far.
 pub spec fn received() -> [u8] {
@@ -62,58 +48,21 @@ pub fn rate(
 
   var tally = Tally.new(agreement, window)
   var sheet = spreadsheet.begin(columns, add)
-
-  var line = List<u8>()  // The part of a line that has arrived.
-  spec var ended: [[u8]] = []
-  spec var so_far: [u8] = []
-  while next_chunk(source) is some(chunk) {
-    invariant received() == so_far
+  var reader = LineReader.new()
+  loop {
+    invariant received() == reader.done + reader.held()
+    invariant if reader.has_ended { last next_chunk returned none }
+    invariant tally.agreement == agreement and tally.window == window
+    invariant tally.counts(lines_of(reader.done))
     invariant csv.Writer.write_row.calls.size == 1 + tally.unmatched and flush never failed
-    invariant tally.agreement == agreement
-      and tally.window == window
-      and tally.counts(ended_lines(ended))
-    invariant not line.has('\n') and so_far.parts('\n') == ended + [line]
 
-    proof parts_continue(so_far, chunk, ended, line)
-    spec so_far = so_far + chunk
-    var rest = chunk[..]
-    while rest.cut('\n') is (end, some(after)) {
-      invariant csv.Writer.write_row.calls.size == 1 + tally.unmatched and flush never failed
-      invariant tally.agreement == agreement
-        and tally.window == window
-        and tally.counts(ended_lines(ended))
-      invariant not line.has('\n') and so_far.parts('\n') == ended + (line + rest).parts('\n')
-
-      proof parts_join(line + end, '\n', after)
-      line.extend(end)
-      check_size(line.size + 1, tally)
-      rate_line(
-        edit tally,
-        proof_only(ended_lines(ended)),
-        line.strip_suffix("\r") else line,
-        edit sheet,
-        add,
-      )
-      prove tally.counts(ended_lines(ended) + [line.strip_suffix("\r") else line])
-      prove ended_lines(ended + [line]) == ended_lines(ended) + [line.strip_suffix("\r") else line]
-      spec ended = ended + [line]
-      line.clear()
-      rest = after
+    spec earlier = lines_of(reader.done)
+    match reader.next() {
+      :line => rate_line(edit tally, proof_only(earlier), reader.line, edit sheet, add)
+      :needs_chunk => reader.add(next_chunk(source))
+      :end => break
     }
-
-    line.extend(rest)
-    check_size(line.size, tally)
   }
-
-  prove received() == so_far
-  prove lines_of(so_far)
-    == if line.is_empty() { ended_lines(ended) } else { ended_lines(ended) + [line] }
-  if not line.is_empty() {
-    rate_line(edit tally, proof_only(ended_lines(ended)), line, edit sheet, add)
-  }
-
-  prove tally.counts(lines_of(so_far))
-  prove tally.has_call == rating.has_any_call(lines_of(so_far), agreement)
 
   check_has_call(tally)
   flush(edit sheet, add)
@@ -122,11 +71,6 @@ pub fn rate(
 
 // Claims can name this function's calls, and not those of `source`.
 fn next_chunk(source: fn() -> List<u8>? fails error.Error) -> List<u8>? { source() }
-
-fn check_size(line_bytes: Int, tally: Tally) {
-  if line_bytes <= max_line_bytes { return }
-  fail invalid("extract", "line {tally.lines + 1} is over {max_line_bytes} bytes")
-}
 
 fn check_has_call(tally: Tally) {
   claim succeeds == (tally.lines == 0 or tally.has_call)
@@ -205,14 +149,4 @@ fn refusal_for(disorder: Disorder, line_number: Int) -> error.Error {
   }
 
   invalid("extract", reason)
-}
-
-// More bytes continue the last part, and leave the others as they were.
-proof fn parts_continue(bytes: [u8], more: [u8], ended: [[u8]], last: [u8]) {
-  require bytes.parts('\n') == ended + [last]
-  claim (bytes + more).parts('\n') == ended + (last + more).parts('\n')
-
-  if bytes.find_where(byte => byte == '\n') is some(at) {
-    parts_continue(bytes[at + 1..], more, ended[1..], last)
-  }
 }

@@ -1,4 +1,5 @@
 import streams
+import ./line_reader { max_line_bytes }
 import ./scenes { december }
 import ./terms { Agreement, Destination }
 

@@ -1,5 +1,6 @@
 import csv
 import server/scenarios { wait }
+import ./line_reader { max_line_bytes }
 import ./scenes {
   Upload, add_partner, outline, refused_field, send_form, send_invoice, set_clock, sheet_rows,
   signed_in, undated_from_november, unmatched_lines, usual_agreement, with_partner, with_server,
@@ -99,7 +100,7 @@ test "a bad form is refused by its field, and leaves the earlier review" with sc
       (Upload { charges: `[{"destination":"UK","amount":-1}]` }, "charges"),
       (Upload { charges: `[{"destination":"UK","amount":-10000000001}]` }, "charges[0].amount"),
       (Upload { charges: `[{"destination":"UK","amount":1.005}]` }, "charges[0].amount"),
-      (Upload { extract: "44,1\n" + "4".repeat(extract.max_line_bytes + 1) }, "extract"),
+      (Upload { extract: "44,1\n" + "4".repeat(max_line_bytes + 1) }, "extract"),
     ]
 
     for (mistake, name) in mistakes { expect refused_field(send_invoice(acme, mistake)) == name }
