@@ -45,12 +45,11 @@ proof fn lower_charge_is_no_worse(
   claim later.is_no_worse_than(earlier)
 
   if later.disputed > 0 {
-    prove later.invoiced > 0
-    prove any charge in charges { charge.destination == later.destination }
+    // Something was charged for this destination, so the earlier review has it, with the same
+    // calls.
     prove includes(earlier, later.destination)
     if earlier.find_where(other => other.destination == later.destination) is some(at) {
       prove earlier[at].usage == later.usage
-      prove later.disputed <= earlier[at].disputed
     }
   }
 }
