@@ -54,6 +54,3 @@
 - An upload may have 2 GiB, and 20 million lines of up to 64 KiB with their endings.
 - An agreement may have 8 MiB, 5,000 destinations, prices up to 1,000 a minute with six places, and a threshold up to 100% with two.
 - A partner may have 4 uploads under way, 100 invoices for a month, 2,000 in all, and 16 GiB of unmatched lines. Its saved reviews may list 1,000,000 destinations between them. Invoices can't be deleted, so a partner that reaches a limit on a total can't add any more.
-
-### What isn't caught
-- Without dated calls, an extract is trusted, and only priced. A call that's listed twice counts twice, the same calls are accepted again under a new invoice number, and nothing checks that a call was made in the invoice's month.
